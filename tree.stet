@@ -31,6 +31,19 @@ pub fn Tree.partition_point(self, passes: fn(T) -> Bool) -> Size {
   }
 }
 
+pub fn Tree.set(edit self, position: Size, take item: T) {
+  require position < @size
+
+  edit node = @root else panic("a tree that has items has a root")
+  if position < node.left.size {
+    node.left.set(position, item)
+  } else if position > node.left.size {
+    node.right.set(position - node.left.size - 1, item)
+  } else {
+    node.item = item
+  }
+}
+
 pub fn Tree.insert(edit self, position: Size, take item: T) {
   require position <= @size
 
@@ -133,4 +146,40 @@ fn lifted<T: Owned>(
   middle.left = tree_of(low)
   middle.right = tree_of(high)
   tree_of(middle)
+}
+
+// Goes through a tree's items in either direction, in amortized constant time for each.
+pub type Walk<T: Owned> {
+  is_backward: Bool,
+  // The nodes whose item and far side are still to come, with the nearest last.
+  pending: List<read Node<T>>,
+}
+
+// Returns a walk whose first item is the one at this position.
+pub fn Tree.walk(self, position: Size, is_backward: Bool) -> Walk<T> {
+  require position < @size
+
+  var walk = Walk<T> { is_backward, pending: [] }
+  walk.descend(self, if is_backward { @size - 1 - position } else { position })
+  walk
+}
+
+// Adds a tree's items to the front of the walk, apart from the first `skipped` in its direction.
+fn Walk.descend(edit self, tree: Tree<T>, skipped: Size) {
+  from tree
+
+  node = tree.root else return
+  near = if @is_backward { node.right } else { node.left }
+  far = if @is_backward { node.left } else { node.right }
+  if skipped > near.size { return @descend(far, skipped - near.size - 1) }
+  @pending.push(node.value)
+  if skipped < near.size { @descend(near, skipped) }
+}
+
+pub Walk<T> is Iterator {
+  fn next(edit self) -> read T? {
+    node = try @pending.pop()
+    @descend(if @is_backward { node.left } else { node.right }, 0)
+    node.item
+  }
 }

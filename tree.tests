@@ -1,4 +1,4 @@
-type Step = insert(u8) | remove(u8)
+type Step = insert(u8) | set(u8) | remove(u8)
 
 fn Tree.height(self) -> Int {
   node = @root else return 0
@@ -21,6 +21,12 @@ test "a tree agrees with a list" (size: u8, steps: List<Step>) {
         position = Int(choice) % (list.size + 1)
         tree.insert(position, -number)
         list.insert(position, -number)
+      }
+      :set(choice) => {
+        if list.is_empty() { continue }
+        position = Int(choice) % list.size
+        tree.set(position, -number)
+        list[position] = -number
       }
       :remove(choice) => {
         if list.is_empty() { continue }
@@ -47,4 +53,14 @@ test "a tree stays shallow wherever it grows and shrinks" {
 
   while tree.size > 16 { _ = tree.remove((tree.size - 1) * halves / 2) }
   expect tree.height() <= 8
+}
+
+test "a walk goes from any position to either end" {
+  size = each(1..20)
+  position = each(0..size)
+  tree = counting_to(size)
+  numbers = List.filled_by(size, number => number)
+  expect tree.walk(position, is_backward: false).map(number => Int(number)) == numbers[position..]
+  expect tree.walk(position, is_backward: true).map(number => Int(number))
+    == numbers[..position + 1].reversed()
 }
