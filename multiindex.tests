@@ -1,0 +1,24 @@
+test "a record is found by its id until it's removed" {
+  var names = Collection<Text>.new()
+  gull = names.insert("gull")
+  tern = names.insert("tern")
+  names.replace(gull, "herring gull")
+  expect names.get(gull) == "herring gull" and names.size() == 2
+
+  expect names.remove(tern) == "tern"
+  expect names.insert("skua") != tern
+  expect names.get(tern) is none and names.remove(tern) is none
+  expect names.replace(tern, "auk") fails Missing { .. }
+}
+
+test "rows come in the order that they were inserted, or its reverse" {
+  var numbers = Collection<Int>.new()
+  expect numbers.rows().first() is none and numbers.rows().list().is_empty()
+
+  for number in [30, 10, 20] { _ = numbers.insert(number) }
+  rows = numbers.rows()
+  expect numbers.rows().map(row => row.record) == [30, 10, 20]
+  expect rows.reversed().map(row => row.record) == [20, 10, 30]
+  expect rows.last()?.record == 20 and rows.reversed().last()?.record == 30
+  expect rows.get(1)?.record == 10 and rows.get(3) is none and rows.get(-1) is none
+}

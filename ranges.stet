@@ -1,0 +1,107 @@
+// Rows in the order of a key, which is what every index is made of, and the ranges that read them.
+
+part of multiindex
+
+// The indexes share one copy of each row, so an index can answer a lookup by itself. The id is
+// repeated here to save a search from visiting the row.
+type Entry<R: Owned, K: Owned> { key: K, id: Id<R>, row: Frozen<Row<R>> }
+
+// The entries are sorted by key and then by id, so one can be found in logarithmic time however
+// many have its key.
+type SortedRows<R: Owned, K: Owned> { precedes: fn(K, K) -> Bool, entries: Tree<Entry<R, K>> }
+
+fn SortedRows.new(take precedes: fn(K, K) -> Bool) -> SortedRows<R, K> {
+  SortedRows { precedes, entries: Tree.new() }
+}
+
+fn SortedRows.range(self) -> Range<R, K> { Range { rows: self, start: 0, end: @entries.size } }
+
+fn SortedRows.count_before(self, key: K) -> Size {
+  @entries.partition_point(entry => @precedes(entry.key, key))
+}
+
+fn SortedRows.first_with(self, key: K) -> read Entry<R, K>? {
+  from self
+
+  position = @count_before(key)
+  if position == @entries.size { return none }
+  entry = @entries.at(position)
+  if @precedes(key, entry.key) { none } else { entry }
+}
+
+// Returns where the entry with this key and id is, or would go.
+fn SortedRows.position_for(self, key: K, id: Id<R>) -> Size {
+  @entries.partition_point(entry => {
+    if entry.id < id { not @precedes(key, entry.key) } else { @precedes(entry.key, key) }
+  })
+}
+
+// Returns the position of an entry that was added earlier.
+fn SortedRows.position_of(self, key: K, id: Id<R>) -> Size {
+  position = @position_for(key, id)
+  if position == @entries.size or @entries.at(position).id != id {
+    panic("an index lost a record, so its ordering isn't a consistent `<`")
+  }
+
+  position
+}
+
+fn SortedRows.add(edit self, take key: K, take row: Frozen<Row<R>>) {
+  position = @position_for(key, row.id)
+  @entries.insert(position, Entry { key, id: row.id, row })
+}
+
+fn SortedRows.remove(edit self, key: K, id: Id<R>) { _ = @entries.remove(@position_of(key, id)) }
+
+// Replaces the entry that has this row's id.
+fn SortedRows.change(edit self, old_key: K, take key: K, take row: Frozen<Row<R>>) {
+  if @precedes(old_key, key) or @precedes(key, old_key) {
+    @remove(old_key, row.id)
+    @add(key, row)
+  } else {
+    @entries.set(@position_of(old_key, row.id), Entry { key, id: row.id, row })
+  }
+}
+
+// Consecutive rows of an index, to loop over or to narrow. Rows with the same key come in the order
+// of their ids. A range borrows its collection, which can't be edited while the range is in use.
+//
+// Each method takes at most logarithmic time. "Before" and "after" go by the index's ordering, even
+// in a range that's reversed.
+pub type Range<R: Owned, K: Owned> {
+  rows: read SortedRows<R, K>,
+  start: Size,
+  end: Size,
+  is_reversed: Bool = false,
+  walk: Walk<Entry<R, K>>? = none,  // This is made when the first row is asked for.
+} where start <= end
+
+pub fn Range.size(self) -> Size { @end - @start }
+pub fn Range.is_empty(self) -> Bool { @start == @end }
+
+// Returns the row that a loop would visit after skipping this many, if there is one.
+pub fn Range.get(self, skipped: Int) -> read Row<R>? {
+  if not 0 <= skipped < @size() { return none }
+  @rows.entries.at(if @is_reversed { @end - 1 - skipped } else { @start + skipped }).row.value
+}
+
+pub fn Range.first(self) -> read Row<R>? { @get(0) }
+pub fn Range.last(self) -> read Row<R>? { @get(@size() - 1) }
+
+pub fn Range.reversed(self) -> Range<R, K> {
+  Range { rows: @rows, start: @start, end: @end, is_reversed: not @is_reversed }
+}
+
+pub Range<R, K> is Iterator {
+  fn next(edit self) -> read Row<R>? {
+    if @is_empty() { return none }
+    if @walk is none {
+      @walk = @rows.entries.walk(if @is_reversed { @end - 1 } else { @start }, @is_reversed)
+    }
+
+    if @is_reversed { @end -= 1 } else { @start += 1 }
+    edit walk = @walk else panic("the walk was just made")
+    entry = walk.next() else panic("a range lies inside its tree")
+    entry.row.value
+  }
+}
