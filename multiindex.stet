@@ -2,7 +2,7 @@
 
 pub module
 
-part orderings, ranges
+part indexes, orderings, ranges
 
 import ./tree { Tree, Walk }
 
@@ -12,17 +12,42 @@ pub type Id<R> = distinct Int
 
 pub data Row<R: Owned> { id: Id<R>, record: R }
 
-pub type Collection<R: Owned + Copy> { by_id: SortedRows<R, Id<R>>, next_id: Id<R> }
+// I is the user's record of indexes. They're read through `by`, as in `accounts.by.email.get(key)`.
+pub type Collection<R: Owned + Copy, I: record of RecordIndex<R>> {
+  pub readonly by: I,
+  by_id: SortedRows<R, Id<R>>,
+  next_id: Id<R>,
+}
+
+// An edit would have left two records with the same key in a unique index. `index` is the name of
+// that index's field, or its position if the indexes are a tuple.
+pub data Conflict<R: Owned> { index: Text, first: Claimant<R>, second: Claimant<R> }
+
+// A record as the refused edit would have left it. It has no id if that edit was inserting it.
+pub data Claimant<R: Owned> { id: Id<R>?, record: R }
 
 // An edit named a record that isn't in the collection.
 pub data Missing<R> { id: Id<R> }
+
+// This leaves out the records and their key, which may not be fit for a log.
+Conflict<R> is Shown {
+  fn text(self) -> Text {
+    "{@first.label()} and {@second.label()} would share a key in the index {@index}"
+  }
+}
+
+fn Claimant.label(self) -> Text {
+  if @id is some(id) { "record {id}" } else { "a new record" }
+}
 
 Missing<R> is Shown {
   fn text(self) -> Text { "there is no record {@id}" }
 }
 
-pub fn Collection.new() -> Collection<R> {
-  Collection { by_id: SortedRows.new(ascending), next_id: Id(1) }
+// Returns an empty collection, even if the indexes were copied from one that has records.
+pub fn Collection.new(take indexes: I) -> Collection<R, I> {
+  for part in I { indexes[part].clear() }
+  Collection { by: indexes, by_id: SortedRows.new(ascending), next_id: Id(1) }
 }
 
 pub fn Collection.size(self) -> Size { @by_id.entries.size }
@@ -32,22 +57,50 @@ pub fn Collection.get(self, id: Id<R>) -> read R? { (try @by_id.first_with(id)).
 // Returns all the records, in the order that they were inserted.
 pub fn Collection.rows(self) -> Range<R, Id<R>> { @by_id.range() }
 
-pub fn Collection.insert(edit self, take record: R) -> Id<R> {
+pub fn Collection.insert(edit self, take record: R) -> Id<R> fails Conflict<R> {
   id = @next_id
+  @commit(id, Edit { before: none, after: Frozen.of(Row { id, record }) })
   @next_id += 1
-  @by_id.add(id, Frozen.of(Row { id, record }))
   id
 }
 
 // Puts a new record in place of an old one, under the same id.
-pub fn Collection.replace(edit self, id: Id<R>, take record: R) fails Missing<R> {
-  if @get(id) is none { fail Missing { id } }
-  @by_id.change(id, id, Frozen.of(Row { id, record }))
+pub fn Collection.replace(edit self, id: Id<R>, take record: R) fails Conflict<R> | Missing<R> {
+  before = @shared_row(id) else fail Missing { id }
+  @commit(id, Edit { before, after: Frozen.of(Row { id, record }) })
 }
 
 // Removes a record and returns it, or returns none if there's no such record.
 pub fn Collection.remove(edit self, id: Id<R>) -> R? {
-  record = copy try @get(id)
-  @by_id.remove(id, id)
-  record
+  row = try @shared_row(id)
+  @make_edit(Edit { before: row, after: none })
+  row.into_owned().record
+}
+
+fn Collection.shared_row(self, id: Id<R>) -> Frozen<Row<R>>? { (try @by_id.first_with(id)).row }
+
+fn Collection.commit(edit self, id: Id<R>, take change: Edit<R>) fails Conflict<R> {
+  var edits = Edits<R>()
+  edits[id] = change
+  @check(edits)
+  for _, each_change in edits { @make_edit(each_change) }
+}
+
+// Every index is asked before any is changed, so a refusal has nothing to undo.
+fn Collection.check(self, edits: Edits<R>) fails Conflict<R> {
+  for part in I {
+    if @by[part].find_clash(edits) is some((first, second)) {
+      index = if I.facts.is_tuple { "{part.index}" } else { "{part.name}" }
+      fail Conflict { index, first: @claimant(first.value), second: @claimant(second.value) }
+    }
+  }
+}
+
+fn Collection.claimant(self, row: Row<R>) -> Claimant<R> {
+  Claimant { id: if row.id < @next_id { row.id } else { none }, record: row.record }
+}
+
+fn Collection.make_edit(edit self, change: Edit<R>) {
+  @by_id.make_edit(change, row => row.id)
+  for part in I { @by[part].make_edit(change) }
 }

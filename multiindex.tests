@@ -1,5 +1,7 @@
+data NoIndexes {}
+
 test "a record is found by its id until it's removed" {
-  var names = Collection<Text>.new()
+  var names = Collection<Text, NoIndexes>.new(NoIndexes {})
   gull = names.insert("gull")
   tern = names.insert("tern")
   names.replace(gull, "herring gull")
@@ -12,7 +14,7 @@ test "a record is found by its id until it's removed" {
 }
 
 test "rows come in the order that they were inserted, or its reverse" {
-  var numbers = Collection<Int>.new()
+  var numbers = Collection<Int, NoIndexes>.new(NoIndexes {})
   expect numbers.rows().first() is none and numbers.rows().list().is_empty()
 
   for number in [30, 10, 20] { _ = numbers.insert(number) }

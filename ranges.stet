@@ -29,38 +29,50 @@ fn SortedRows.first_with(self, key: K) -> read Entry<R, K>? {
   if @precedes(key, entry.key) { none } else { entry }
 }
 
-// Returns where the entry with this key and id is, or would go.
-fn SortedRows.position_for(self, key: K, id: Id<R>) -> Size {
+fn SortedRows.is_same_key(self, a: K, b: K) -> Bool { not @precedes(a, b) and not @precedes(b, a) }
+
+// Returns where an entry is, or would go.
+fn SortedRows.position_for(self, sought: Entry<R, K>) -> Size {
   @entries.partition_point(entry => {
-    if entry.id < id { not @precedes(key, entry.key) } else { @precedes(entry.key, key) }
+    if entry.id < sought.id {
+      not @precedes(sought.key, entry.key)
+    } else {
+      @precedes(entry.key, sought.key)
+    }
   })
 }
 
 // Returns the position of an entry that was added earlier.
-fn SortedRows.position_of(self, key: K, id: Id<R>) -> Size {
-  position = @position_for(key, id)
-  if position == @entries.size or @entries.at(position).id != id {
+fn SortedRows.position_of(self, entry: Entry<R, K>) -> Size {
+  position = @position_for(entry)
+  if position == @entries.size or @entries.at(position).id != entry.id {
     panic("an index lost a record, so its ordering isn't a consistent `<`")
   }
 
   position
 }
 
-fn SortedRows.add(edit self, take key: K, take row: Frozen<Row<R>>) {
-  position = @position_for(key, row.id)
-  @entries.insert(position, Entry { key, id: row.id, row })
+// This accepts a key that another row still holds, as happens halfway through a swap.
+fn SortedRows.make_edit(edit self, change: Edit<R>, key_of: fn(Row<R>) -> K?) {
+  leaving = entry_for(change.before, key_of)
+  arriving = entry_for(change.after, key_of) else {
+    if leaving is some(entry) { _ = @entries.remove(@position_of(entry)) }
+    return
+  }
+
+  if leaving is some(entry) {
+    position = @position_of(entry)
+    if @is_same_key(entry.key, arriving.key) { return @entries.set(position, arriving) }
+    _ = @entries.remove(position)
+  }
+
+  position = @position_for(arriving)
+  @entries.insert(position, arriving)
 }
 
-fn SortedRows.remove(edit self, key: K, id: Id<R>) { _ = @entries.remove(@position_of(key, id)) }
-
-// Replaces the entry that has this row's id.
-fn SortedRows.change(edit self, old_key: K, take key: K, take row: Frozen<Row<R>>) {
-  if @precedes(old_key, key) or @precedes(key, old_key) {
-    @remove(old_key, row.id)
-    @add(key, row)
-  } else {
-    @entries.set(@position_of(old_key, row.id), Entry { key, id: row.id, row })
-  }
+fn entry_for<R: Owned, K: Owned>(row: Frozen<Row<R>>?, key_of: fn(Row<R>) -> K?) -> Entry<R, K>? {
+  present = try row
+  Entry { key: try key_of(present.value), id: present.id, row: present }
 }
 
 // Consecutive rows of an index, to loop over or to narrow. Rows with the same key come in the order
