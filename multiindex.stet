@@ -4,7 +4,7 @@ pub module
 
 part indexes, orderings, ranges
 
-import ./tree { Tree, Walk }
+import ./tree { Tree }
 
 // Names a record for as long as it's in its collection, and is never given to another. Nothing ties
 // an id to one collection, so use it only with the one that it came from.

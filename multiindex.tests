@@ -19,7 +19,7 @@ test "rows come in the order that they were inserted, or its reverse" {
 
   for number in [30, 10, 20] { _ = numbers.insert(number) }
   rows = numbers.rows()
-  expect numbers.rows().map(row => row.record) == [30, 10, 20]
+  expect rows.map(row => row.record) == [30, 10, 20]
   expect rows.reversed().map(row => row.record) == [20, 10, 30]
   expect rows.last()?.record == 20 and rows.reversed().last()?.record == 30
   expect rows.get(1)?.record == 10 and rows.get(3) is none and rows.get(-1) is none

@@ -85,7 +85,6 @@ pub type Range<R: Owned, K: Owned> {
   start: Size,
   end: Size,
   is_reversed: Bool = false,
-  walk: Walk<Entry<R, K>>? = none,  // This is made when the first row is asked for.
 } where start <= end
 
 pub fn Range.size(self) -> Size { @end - @start }
@@ -106,14 +105,8 @@ pub fn Range.reversed(self) -> Range<R, K> {
 
 pub Range<R, K> is Iterator {
   fn next(edit self) -> read Row<R>? {
-    if @is_empty() { return none }
-    if @walk is none {
-      @walk = @rows.entries.walk(if @is_reversed { @end - 1 } else { @start }, @is_reversed)
-    }
-
+    row = try @first()
     if @is_reversed { @end -= 1 } else { @start += 1 }
-    edit walk = @walk else panic("the walk was just made")
-    entry = walk.next() else panic("a range lies inside its tree")
-    entry.row.value
+    row
   }
 }

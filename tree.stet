@@ -147,39 +147,3 @@ fn lifted<T: Owned>(
   middle.right = tree_of(high)
   tree_of(middle)
 }
-
-// Goes through a tree's items in either direction, in amortized constant time for each.
-pub type Walk<T: Owned> {
-  is_backward: Bool,
-  // The nodes whose item and far side are still to come, with the nearest last.
-  pending: List<read Node<T>>,
-}
-
-// Returns a walk whose first item is the one at this position.
-pub fn Tree.walk(self, position: Size, is_backward: Bool) -> Walk<T> {
-  require position < @size
-
-  var walk = Walk<T> { is_backward, pending: [] }
-  walk.descend(self, if is_backward { @size - 1 - position } else { position })
-  walk
-}
-
-// Adds a tree's items to the front of the walk, apart from the first `skipped` in its direction.
-fn Walk.descend(edit self, tree: Tree<T>, skipped: Size) {
-  from tree
-
-  node = tree.root else return
-  near = if @is_backward { node.right } else { node.left }
-  far = if @is_backward { node.left } else { node.right }
-  if skipped > near.size { return @descend(far, skipped - near.size - 1) }
-  @pending.push(node.value)
-  if skipped < near.size { @descend(near, skipped) }
-}
-
-pub Walk<T> is Iterator {
-  fn next(edit self) -> read T? {
-    node = try @pending.pop()
-    @descend(if @is_backward { node.left } else { node.right }, 0)
-    node.item
-  }
-}

@@ -54,13 +54,3 @@ test "a tree stays shallow wherever it grows and shrinks" {
   while tree.size > 16 { _ = tree.remove((tree.size - 1) * halves / 2) }
   expect tree.height() <= 8
 }
-
-test "a walk goes from any position to either end" {
-  size = each(1..20)
-  position = each(0..size)
-  tree = counting_to(size)
-  numbers = List.filled_by(size, number => number)
-  expect tree.walk(position, is_backward: false).map(number => Int(number)) == numbers[position..]
-  expect tree.walk(position, is_backward: true).map(number => Int(number))
-    == numbers[..position + 1].reversed()
-}
