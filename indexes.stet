@@ -70,4 +70,31 @@ pub Unique<R, K> is RecordIndex<R> {
   fn clear(edit self) { @sorted.entries = Tree.new() }
 }
 
+// An index in which any number of records may have the same key.
+pub type Grouped<R: Owned, K: Owned> { key_of: fn(R) -> K?, sorted: SortedRows<R, K> }
+
+pub fn Grouped.new(take key_of: fn(R) -> K, take precedes: fn(K, K) -> Bool) -> Grouped<R, K> {
+  Grouped.partial(required_key(_, key_of), precedes)
+}
+
+// Makes an index that skips each record for which `key_of` returns none.
+pub fn Grouped.partial(take key_of: fn(R) -> K?, take precedes: fn(K, K) -> Bool) -> Grouped<R, K> {
+  Grouped { key_of, sorted: SortedRows.new(precedes) }
+}
+
+// Returns the rows that have this key, in the order that their records were inserted.
+pub fn Grouped.group(self, key: K) -> Range<R, K> {
+  from self
+
+  @rows().at_or_after(key).at_or_before(key)
+}
+
+pub fn Grouped.rows(self) -> Range<R, K> { @sorted.range() }
+
+pub Grouped<R, K> is RecordIndex<R> {
+  fn find_clash(self, _edits: Edits<R>) -> Clash<R>? { none }
+  fn make_edit(edit self, change: Edit<R>) { @sorted.make_edit(change, row => @key_of(row.record)) }
+  fn clear(edit self) { @sorted.entries = Tree.new() }
+}
+
 fn required_key<R, K: Owned>(record: R, take key_of: fn(R) -> K) -> K? { key_of(record) }

@@ -20,6 +20,10 @@ fn SortedRows.count_before(self, key: K) -> Size {
   @entries.partition_point(entry => @precedes(entry.key, key))
 }
 
+fn SortedRows.count_through(self, key: K) -> Size {
+  @entries.partition_point(entry => not @precedes(key, entry.key))
+}
+
 fn SortedRows.first_with(self, key: K) -> read Entry<R, K>? {
   from self
 
@@ -101,6 +105,36 @@ pub fn Range.last(self) -> read Row<R>? { @get(@size() - 1) }
 
 pub fn Range.reversed(self) -> Range<R, K> {
   Range { rows: @rows, start: @start, end: @end, is_reversed: not @is_reversed }
+}
+
+pub fn Range.at_or_after(self, key: K) -> Range<R, K> {
+  from self
+
+  @within(@rows.count_before(key), @end)
+}
+
+pub fn Range.after(self, key: K) -> Range<R, K> {
+  from self
+
+  @within(@rows.count_through(key), @end)
+}
+
+pub fn Range.before(self, key: K) -> Range<R, K> {
+  from self
+
+  @within(@start, @rows.count_before(key))
+}
+
+pub fn Range.at_or_before(self, key: K) -> Range<R, K> {
+  from self
+
+  @within(@start, @rows.count_through(key))
+}
+
+// Returns the part of this range that's between two positions in the index, which may be nothing.
+fn Range.within(self, low: Size, high: Size) -> Range<R, K> {
+  start = max(@start, low)
+  Range { rows: @rows, start, end: max(start, min(@end, high)), is_reversed: @is_reversed }
 }
 
 pub Range<R, K> is Iterator {
