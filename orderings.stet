@@ -6,3 +6,14 @@ part of multiindex
 // These ask for Key to rule out floats, whose `<` isn't an ordering once there's a NaN.
 pub fn ascending<K: Ordered + Key>(a: K, b: K) -> Bool { a < b }
 pub fn descending<K: Ordered + Key>(a: K, b: K) -> Bool { b < a }
+
+// Orders a compound key by its first part and then by its second, each in its own way. Leave out
+// the two keys, as in `pairwise(_, _, ascending, descending)`. For more parts, nest the pairs.
+pub fn pairwise<A, B>(
+  a: (A, B),
+  b: (A, B),
+  take first_precedes: fn(A, A) -> Bool,
+  take second_precedes: fn(B, B) -> Bool,
+) -> Bool {
+  first_precedes(a.0, b.0) or (not first_precedes(b.0, a.0) and second_precedes(a.1, b.1))
+}

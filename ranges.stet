@@ -131,6 +131,17 @@ pub fn Range.at_or_before(self, key: K) -> Range<R, K> {
   @within(@start, @rows.count_through(key))
 }
 
+// Keeps the rows whose compound key begins with some given parts. `fill_in` returns a key with
+// those parts overwritten, as `key => ("red", key.1)` does, so the index's own ordering decides
+// what matches. They have to be the parts that it compares first, or the rows aren't consecutive.
+pub fn Range.with_prefix(self, fill_in: pure fn(K) -> K) -> Range<R, K> {
+  from self
+
+  low = @rows.entries.partition_point(entry => @rows.precedes(entry.key, fill_in(entry.key)))
+  high = @rows.entries.partition_point(entry => not @rows.precedes(fill_in(entry.key), entry.key))
+  @within(low, high)
+}
+
 // Returns the part of this range that's between two positions in the index, which may be nothing.
 fn Range.within(self, low: Size, high: Size) -> Range<R, K> {
   start = max(@start, low)

@@ -1,0 +1,61 @@
+import multiindex { Collection, Conflict, Grouped, Range, Unique, ascending, descending, pairwise }
+
+data Player { name: Text, team: Text, shirt: Int, goals: Int }
+
+data Indexes {
+  shirt: Unique<Player, (Text, Int)>,
+  scorers: Grouped<Player, (Text, Int)>,
+  roster: Unique<Player, (Text, Int, Text)>,
+}
+
+type League = Collection<Player, Indexes>
+
+fn team_and_shirt(player: Player) -> (Text, Int) { (player.team, player.shirt) }
+fn team_and_goals(player: Player) -> (Text, Int) { (player.team, player.goals) }
+fn roster_key(player: Player) -> (Text, Int, Text) { (player.team, player.goals, player.name) }
+fn ignoring_case(a: Text, b: Text) -> Bool { a.lower_ascii() < b.lower_ascii() }
+
+fn league() -> League {
+  var players = League.new(Indexes {
+    shirt: Unique.new(team_and_shirt, ascending),
+    scorers: Grouped.new(team_and_goals, pairwise(_, _, ignoring_case, descending)),
+    roster: Unique.new(roster_key, descending),
+  })
+
+  _ = players.insert(Player { name: "a", team: "red", shirt: 9, goals: 2 })
+  _ = players.insert(Player { name: "b", team: "blue", shirt: 9, goals: 7 })
+  _ = players.insert(Player { name: "c", team: "red", shirt: 1, goals: Int.max_value() })
+  _ = players.insert(Player { name: "d", team: "red", shirt: 4, goals: 2 })
+  _ = players.insert(Player { name: "e", team: "white", shirt: 4, goals: 0 })
+  players
+}
+
+fn names<K: Owned>(range: Range<Player, K>) -> Text { range.map(row => row.record.name).join("") }
+
+test "a compound key clashes only if all of its parts do" {
+  var players = league()
+  expect players.by.shirt.get(("blue", 9))?.record.name == "b"
+  _ = players.insert(Player { name: "f", team: "blue", shirt: 1, goals: 0 })
+
+  rival = Player { name: "g", team: "red", shirt: 1, goals: 0 }
+  expect players.insert(rival) fails Conflict { index: "shirt", .. }
+}
+
+test "each part of a key can have its own ordering" {
+  expect names(league().by.scorers.rows()) == "bcade"
+}
+
+test "a prefix matches by the index's ordering, and can be narrowed further" {
+  players = league()
+  red = players.by.scorers.rows().with_prefix(key => ("RED", key.1))
+  expect names(red) == "cad" and names(red.after(("red", 5))) == "ad"
+  expect names(players.by.shirt.rows().with_prefix(key => ("red", key.1))) == "cda"
+
+  absent = each("", "green", "z")
+  expect players.by.shirt.rows().with_prefix(key => (absent, key.1)).is_empty()
+}
+
+test "a prefix can have several parts" {
+  players = league()
+  expect names(players.by.roster.rows().with_prefix(key => ("red", 2, key.2))) == "da"
+}
