@@ -2,12 +2,6 @@
 
 part of multiindex
 
-// One record's net change. It has no `before` if it's new, and no `after` if it's being removed.
-type Edit<R: Owned> { before: Frozen<Row<R>>?, after: Frozen<Row<R>>? }
-
-// All that an edit or a batch will do, with one entry for each record that it touches.
-type Edits<R: Owned> = Map<Id<R>, Edit<R>>
-
 type Clash<R: Owned> = (Frozen<Row<R>>, Frozen<Row<R>>)
 
 // A collection's indexes are the fields of a record that the user declares, and each field has to

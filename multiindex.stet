@@ -2,7 +2,7 @@
 
 pub module
 
-part indexes, orderings, ranges
+part drafts, indexes, orderings, ranges
 
 import ./tree { Tree }
 
@@ -18,6 +18,9 @@ pub type Collection<R: Owned + Copy, I: record of RecordIndex<R>> {
   by_id: SortedRows<R, Id<R>>,
   next_id: Id<R>,
 }
+
+// One step of a batch.
+pub type Change<R: Owned> = insert(R) | replace(Id<R>, R) | remove(Id<R>)
 
 // An edit would have left two records with the same key in a unique index. `index` is the name of
 // that index's field, or its position if the indexes are a tuple.
@@ -58,32 +61,59 @@ pub fn Collection.get(self, id: Id<R>) -> read R? { (try @by_id.first_with(id)).
 pub fn Collection.rows(self) -> Range<R, Id<R>> { @by_id.range() }
 
 pub fn Collection.insert(edit self, take record: R) -> Id<R> fails Conflict<R> {
-  id = @next_id
-  @commit(id, Edit { before: none, after: Frozen.of(Row { id, record }) })
-  @next_id += 1
+  var draft = @draft()
+  id = draft.insert(record)
+  @commit(draft)
   id
 }
 
 // Puts a new record in place of an old one, under the same id.
 pub fn Collection.replace(edit self, id: Id<R>, take record: R) fails Conflict<R> | Missing<R> {
-  before = @shared_row(id) else fail Missing { id }
-  @commit(id, Edit { before, after: Frozen.of(Row { id, record }) })
+  var draft = @draft()
+  draft.rewrite(id, Frozen.of(Row { id, record }), @by_id)
+  @commit(draft)
+}
+
+// Lets `change` edit a copy of a record, which then replaces it. If `change` fails, the record
+// stays as it was.
+pub fn Collection.update<R, I, E>(edit self, id: Id<R>, change: fn(edit R) fails E)
+    fails Conflict<R> | Missing<R> | E {
+  var record = copy (@get(id) else fail Missing { id })
+  change(edit record)
+  @replace(id, record)
 }
 
 // Removes a record and returns it, or returns none if there's no such record.
 pub fn Collection.remove(edit self, id: Id<R>) -> R? {
-  row = try @shared_row(id)
+  row = try @by_id.row_with(id)
   @make_edit(Edit { before: row, after: none })
   row.into_owned().record
 }
 
-fn Collection.shared_row(self, id: Id<R>) -> Frozen<Row<R>>? { (try @by_id.first_with(id)).row }
+// Makes all of the changes or none, and returns the ids of the inserted records, in order. Only the
+// end result has to be free of conflicts. But the changes count in order, so one that names a
+// record after its removal fails with Missing.
+pub fn Collection.apply(edit self, take changes: List<Change<R>>) -> List<Id<R>>
+    fails Conflict<R> | Missing<R> {
+  var draft = @draft(), inserted = List<Id<R>>()
+  for change in take changes {
+    match take change {
+      :insert(record) => inserted.push(draft.insert(record))
+      :replace(id, record) => draft.rewrite(id, Frozen.of(Row { id, record }), @by_id)
+      :remove(id) => draft.rewrite(id, none, @by_id)
+    }
+  }
 
-fn Collection.commit(edit self, id: Id<R>, take change: Edit<R>) fails Conflict<R> {
-  var edits = Edits<R>()
-  edits[id] = change
-  @check(edits)
-  for _, each_change in edits { @make_edit(each_change) }
+  @commit(draft)
+  inserted
+}
+
+fn Collection.draft(self) -> Draft<R> { Draft { edits: Map(), next_id: @next_id } }
+
+fn Collection.commit(edit self, draft: Draft<R>) fails Conflict<R> {
+  @check(draft.edits)
+  for _, change in draft.edits { @make_edit(change) }
+  @next_id = draft.next_id
 }
 
 // Every index is asked before any is changed, so a refusal has nothing to undo.
