@@ -86,7 +86,16 @@ pub fn Grouped.group(self, key: K) -> Range<R, K> {
 pub fn Grouped.rows(self) -> Range<R, K> { @sorted.range() }
 
 pub Grouped<R, K> is RecordIndex<R> {
-  fn find_clash(self, _edits: Edits<R>) -> Clash<R>? { none }
+  fn find_clash(self, edits: Edits<R>) -> Clash<R>? {
+    // A page or a terminal program outlives a panic. So if the key function is going to panic on a
+    // record, it should do that now, and not when some of the indexes have been changed.
+    for _, change in edits {
+      if change.after is some(row) { _ = @key_of(row.record) }
+    }
+
+    none
+  }
+
   fn make_edit(edit self, change: Edit<R>) { @sorted.make_edit(change, row => @key_of(row.record)) }
   fn clear(edit self) { @sorted.entries = Tree.new() }
 }

@@ -1,3 +1,6 @@
+import sim
+import tasks
+
 data NoIndexes {}
 
 test "a record is found by its id until it's removed" {
@@ -23,4 +26,21 @@ test "rows come in the order that they were inserted, or its reverse" {
   expect rows.reversed().map(row => row.record) == [20, 10, 30]
   expect rows.last()?.record == 20 and rows.reversed().last()?.record == 30
   expect rows.get(1)?.record == 10 and rows.get(3) is none and rows.get(-1) is none
+}
+
+data ByShare { share: Grouped<Int, Int> }
+
+fn share_of(people: Int) -> Int { 100 / people }
+
+fn check_party_of(people: Int) {
+  parties = Collection<Int, ByShare>.new(ByShare { share: Grouped.new(share_of, ascending) })
+  var draft = parties.draft()
+  _ = draft.insert(people)
+  parties.check(draft.edits)
+}
+
+test "a key function that panics does so in the check, before any index is changed" {
+  sim.allow_panics(1)
+  check_party_of(1)
+  expect tasks.isolated(() => check_party_of(0)) fails tasks.StopReport { .. }
 }
