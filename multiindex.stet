@@ -18,6 +18,8 @@ pub type Collection<R: Owned + Copy, I: record of RecordIndex<R>> {
   by_id: SortedRows<R, Id<R>>,
   next_id: Id<R>,
 }
+  // An edit that's refused changes nothing: no record, no index, and not even the next id.
+  claim every pub method { if fails { identical(self, old self) } }
 
 // One step of a batch.
 pub type Change<R: Owned> = insert(R) | replace(Id<R>, R) | remove(Id<R>)
@@ -85,6 +87,8 @@ pub fn Collection.update<R, I, E>(edit self, id: Id<R>, change: fn(edit R) fails
 
 // Removes a record and returns it, or returns none if there's no such record.
 pub fn Collection.remove(edit self, id: Id<R>) -> R? {
+  claim if result is none { identical(self, old self) }
+
   row = try @by_id.row_with(id)
   @make_edit(Edit { before: row, after: none })
   row.into_owned().record
