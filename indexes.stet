@@ -80,6 +80,8 @@ pub fn Grouped.partial(take key_of: fn(R) -> K?, take precedes: fn(K, K) -> Bool
 pub fn Grouped.group(self, key: K) -> Range<R, K> {
   from self
 
+  claim result.is_part_of(@rows(), other => @sorted.is_same_key(other, key))
+
   @rows().at_or_after(key).at_or_before(key)
 }
 

@@ -2,7 +2,7 @@
 
 pub module
 
-part drafts, indexes, orderings, ranges
+part definitions, drafts, indexes, orderings, ranges
 
 import ./tree { Tree }
 
@@ -19,7 +19,9 @@ pub type Collection<R: Owned + Copy, I: record of RecordIndex<R>> {
   next_id: Id<R>,
 }
   // An edit that's refused changes nothing: no record, no index, and not even the next id.
-  claim every pub method { if fails { identical(self, old self) } }
+  claim every pub method {
+    if fails { identical(self, old self) }
+  }
 
 // One step of a batch.
 pub type Change<R: Owned> = insert(R) | replace(Id<R>, R) | remove(Id<R>)

@@ -17,15 +17,29 @@ fn SortedRows.new(take precedes: fn(K, K) -> Bool) -> SortedRows<R, K> {
 fn SortedRows.range(self) -> Range<R, K> { Range { rows: self, start: 0, end: @entries.size } }
 
 fn SortedRows.count_before(self, key: K) -> Size {
+  claim result <= @entries.size
+  claim if @is_valid() {
+    every at, entry in @items() { (at < result) == @precedes(entry.key, key) }
+  }
+
   @entries.partition_point(entry => @precedes(entry.key, key))
 }
 
 fn SortedRows.count_through(self, key: K) -> Size {
+  claim result <= @entries.size
+  claim if @is_valid() {
+    every at, entry in @items() { (at >= result) == @precedes(key, entry.key) }
+  }
+
   @entries.partition_point(entry => not @precedes(key, entry.key))
 }
 
 fn SortedRows.first_with(self, key: K) -> read Entry<R, K>? {
   from self
+
+  claim if @is_valid() {
+    identical(result, @items().first_where(entry => @is_same_key(entry.key, key)))
+  }
 
   position = @count_before(key)
   if position == @entries.size { return none }
@@ -91,13 +105,19 @@ pub type Range<R: Owned, K: Owned> {
   start: Size,
   end: Size,
   is_reversed: Bool = false,
-} where start <= end
+} where start <= end <= rows.entries.size
 
 pub fn Range.size(self) -> Size { @end - @start }
 pub fn Range.is_empty(self) -> Bool { @start == @end }
 
 // Returns the row that a loop would visit after skipping this many, if there is one.
 pub fn Range.get(self, skipped: Int) -> read Row<R>? {
+  claim (result is not none) == (0 <= skipped < @size())
+  claim if result is some(row) {
+    entries = @rows.items()[@start..@end]
+    identical(row, (if @is_reversed { entries.reversed() } else { entries })[skipped].row.value)
+  }
+
   if not 0 <= skipped < @size() { return none }
   @rows.entries.at(if @is_reversed { @end - 1 - skipped } else { @start + skipped }).row.value
 }
@@ -112,11 +132,15 @@ pub fn Range.reversed(self) -> Range<R, K> {
 pub fn Range.at_or_after(self, key: K) -> Range<R, K> {
   from self
 
+  claim result.is_part_of(self, other => not @rows.precedes(other, key))
+
   @within(@rows.count_before(key), @end)
 }
 
 pub fn Range.after(self, key: K) -> Range<R, K> {
   from self
+
+  claim result.is_part_of(self, other => @rows.precedes(key, other))
 
   @within(@rows.count_through(key), @end)
 }
@@ -124,11 +148,15 @@ pub fn Range.after(self, key: K) -> Range<R, K> {
 pub fn Range.before(self, key: K) -> Range<R, K> {
   from self
 
+  claim result.is_part_of(self, other => @rows.precedes(other, key))
+
   @within(@start, @rows.count_before(key))
 }
 
 pub fn Range.at_or_before(self, key: K) -> Range<R, K> {
   from self
+
+  claim result.is_part_of(self, other => not @rows.precedes(key, other))
 
   @within(@start, @rows.count_through(key))
 }
