@@ -19,8 +19,29 @@ spec fn SortedRows.goes_before(self, a: Entry<R, K>, b: Entry<R, K>) -> Bool {
 
 spec fn SortedRows.is_valid(self) -> Bool {
   @has_lawful_ordering() and every j in 0..@entries.size {
-    every i in 0..j { @goes_before(@items()[i], @items()[j]) }
+    every i in 0..j {
+      @goes_before(@items()[i], @items()[j]) and @items()[i].id != @items()[j].id
+    }
   }
+}
+
+spec fn SortedRows.entry_of(self, id: Id<R>) -> Entry<R, K>? {
+  @items().first_where(entry => entry.id == id)
+}
+
+spec fn SortedRows.differs_only_at(
+  self,
+  before: SortedRows<R, K>,
+  id: Id<R>,
+  entry: Entry<R, K>?,
+) -> Bool {
+  every each_id: Id<R> {
+    identical(@entry_of(each_id), if each_id == id { entry } else { before.entry_of(each_id) })
+  }
+}
+
+spec fn Edit.is_for(self, id: Id<R>) -> Bool {
+  (@before?.id else id) == id and (@after?.id else id) == id
 }
 
 // Whether a range includes the entry at this position in its index.

@@ -11,7 +11,7 @@ pub trait RecordIndex<R: Owned>: Owned edits {
 
   // Returns two rows that couldn't both be in the index once the edits were made.
   internal find_clash(self, edits: Edits<R>) -> Clash<R>? uses nothing
-  internal make_edit(edit self, change: Edit<R>) uses nothing
+  internal make_edits(edit self, edits: Edits<R>) uses nothing
   internal clear(edit self) uses nothing
 }
 
@@ -60,7 +60,10 @@ pub Unique<R, K> is RecordIndex<R> {
     none
   }
 
-  fn make_edit(edit self, change: Edit<R>) { @sorted.make_edit(change, row => @key_of(row.record)) }
+  fn make_edits(edit self, edits: Edits<R>) {
+    @sorted.make_edits(edits, row => @key_of(row.record))
+  }
+
   fn clear(edit self) { @sorted.entries = Tree.new() }
 }
 
@@ -98,7 +101,10 @@ pub Grouped<R, K> is RecordIndex<R> {
     none
   }
 
-  fn make_edit(edit self, change: Edit<R>) { @sorted.make_edit(change, row => @key_of(row.record)) }
+  fn make_edits(edit self, edits: Edits<R>) {
+    @sorted.make_edits(edits, row => @key_of(row.record))
+  }
+
   fn clear(edit self) { @sorted.entries = Tree.new() }
 }
 

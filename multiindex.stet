@@ -92,8 +92,10 @@ pub fn Collection.remove(edit self, id: Id<R>) -> R? {
   claim if result is none { identical(self, old self) }
 
   row = try @by_id.row_with(id)
-  @make_edit(Edit { before: row, after: none })
-  row.into_owned().record
+  var draft = @draft()
+  draft.edits[id] = Edit { before: row, after: none }
+  @commit(draft) catch _ { panic("a removal can't cause a clash") }
+  row.record
 }
 
 // Makes all of the changes or none, and returns the ids of the inserted records, in order. Only the
@@ -118,7 +120,8 @@ fn Collection.draft(self) -> Draft<R> { Draft { edits: Map(), next_id: @next_id 
 
 fn Collection.commit(edit self, draft: Draft<R>) fails Conflict<R> {
   @check(draft.edits)
-  for _, change in draft.edits { @make_edit(change) }
+  @by_id.make_edits(draft.edits, row => row.id)
+  for part in I { @by[part].make_edits(draft.edits) }
   @next_id = draft.next_id
 }
 
@@ -134,9 +137,4 @@ fn Collection.check(self, edits: Edits<R>) fails Conflict<R> {
 
 fn Collection.claimant(self, row: Row<R>) -> Claimant<R> {
   Claimant { id: if row.id < @next_id { row.id } else { none }, record: row.record }
-}
-
-fn Collection.make_edit(edit self, change: Edit<R>) {
-  @by_id.make_edit(change, row => row.id)
-  for part in I { @by[part].make_edit(change) }
 }

@@ -53,6 +53,11 @@ fn SortedRows.is_same_key(self, a: K, b: K) -> Bool { not @precedes(a, b) and no
 
 // Returns where an entry is, or would go.
 fn SortedRows.position_for(self, sought: Entry<R, K>) -> Size {
+  claim result <= @entries.size
+  claim if @is_valid() {
+    every at, entry in @items() { (at < result) == @goes_before(entry, sought) }
+  }
+
   @entries.partition_point(entry => {
     if entry.id < sought.id {
       not @precedes(sought.key, entry.key)
@@ -72,22 +77,98 @@ fn SortedRows.position_of(self, entry: Entry<R, K>) -> Size {
   position
 }
 
-// This accepts a key that another row still holds, as happens halfway through a swap.
-fn SortedRows.make_edit(edit self, change: Edit<R>, key_of: fn(Row<R>) -> K?) {
-  leaving = entry_for(change.before, key_of)
-  arriving = entry_for(change.after, key_of) else {
-    if leaving is some(entry) { _ = @entries.remove(@position_of(entry)) }
+fn SortedRows.add(edit self, take entry: Entry<R, K>) {
+  claim identical(@precedes, old @precedes)
+  claim if (old self).is_valid() and (old self).entry_of((old entry).id) is none {
+    @is_valid() and @differs_only_at(old self, (old entry).id, old entry)
+  }
+
+  position = @position_for(entry)
+  @entries.insert(position, entry)
+}
+
+fn SortedRows.remove(edit self, entry: Entry<R, K>) {
+  claim identical(@precedes, old @precedes)
+  claim if (old self).is_valid() { @is_valid() and @differs_only_at(old self, entry.id, none) }
+
+  _ = @entries.remove(@position_of(entry))
+}
+
+// Replaces an entry by one that has the same id and the same key, and so belongs in the same place.
+fn SortedRows.overwrite(edit self, take entry: Entry<R, K>) {
+  claim identical(@precedes, old @precedes)
+  claim if (old self).is_valid()
+      and (old self).entry_of((old entry).id) is some(leaving)
+      and @is_same_key(leaving.key, (old entry).key) {
+    @is_valid() and @differs_only_at(old self, (old entry).id, old entry)
+  }
+
+  position = @position_of(entry)
+  @entries.set(position, entry)
+}
+
+// Two entries may have the same key partway through, as they do in a swap.
+fn SortedRows.make_edits(edit self, edits: Edits<R>, key_of: fn(Row<R>) -> K?) {
+  spec is_up_to_date = (old self).is_valid() and every id, change in edits {
+    change.is_for(id) and identical((old self).entry_of(id), entry_for(change.before, key_of))
+  }
+
+  claim identical(@precedes, old @precedes)
+  claim if is_up_to_date {
+    @is_valid() and every id: Id<R> {
+      identical(
+        @entry_of(id),
+        if edits.get(id) is some(change) {
+          entry_for(change.after, key_of)
+        } else {
+          (old self).entry_of(id)
+        },
+      )
+    }
+  }
+
+  for _, change in edits {
+    invariant identical(@precedes, old @precedes)
+    invariant if is_up_to_date {
+      @is_valid() and every other: Id<R> {
+        identical(
+          @entry_of(other),
+          if not _rest.has(other) and edits.get(other) is some(done) {
+            entry_for(done.after, key_of)
+          } else {
+            (old self).entry_of(other)
+          },
+        )
+      }
+    }
+
+    @exchange(entry_for(change.before, key_of), entry_for(change.after, key_of))
+  }
+}
+
+// Replaces a record's entry. Either one is none if the index skips the record, or there's no
+// record.
+fn SortedRows.exchange(edit self, leaving: Entry<R, K>?, take arriving: Entry<R, K>?) {
+  claim identical(@precedes, old @precedes)
+  claim every id: Id<R> {
+    if (old self).is_valid()
+        and identical((old self).entry_of(id), leaving)
+        and ((old arriving)?.id else id) == id {
+      @is_valid() and @differs_only_at(old self, id, old arriving)
+    }
+  }
+
+  entry = take arriving else {
+    if leaving is some(earlier) { @remove(earlier) }
     return
   }
 
-  if leaving is some(entry) {
-    position = @position_of(entry)
-    if @is_same_key(entry.key, arriving.key) { return @entries.set(position, arriving) }
-    _ = @entries.remove(position)
+  if leaving is some(earlier) {
+    if @is_same_key(earlier.key, entry.key) { return @overwrite(entry) }
+    @remove(earlier)
   }
 
-  position = @position_for(arriving)
-  @entries.insert(position, arriving)
+  @add(entry)
 }
 
 fn entry_for<R: Owned, K: Owned>(row: Frozen<Row<R>>?, key_of: fn(Row<R>) -> K?) -> Entry<R, K>? {
