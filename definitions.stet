@@ -44,6 +44,53 @@ spec fn Edit.is_for(self, id: Id<R>) -> Bool {
   (@before?.id else id) == id and (@after?.id else id) == id
 }
 
+spec fn SortedRows.row_of(self, id: Id<R>) -> Frozen<Row<R>>? { @entry_of(id)?.row }
+
+// Whether the edits start from one set of rows and end with another.
+spec fn leads_to<R: Owned>(stored: ById<R>, edits: Edits<R>, next: ById<R>) -> Bool {
+  (every id, change in edits {
+    change.is_for(id) and identical(change.before, stored.row_of(id))
+  })
+    and every id: Id<R> {
+      identical(
+        next.row_of(id),
+        if edits.get(id) is some(change) { change.after } else { stored.row_of(id) },
+      )
+    }
+}
+
+// Whether there's an entry for each stored row that has a key, and no other.
+spec fn SortedRows.mirrors(self, stored: ById<R>, key_of: fn(R) -> K?) -> Bool {
+  @is_valid() and every id: Id<R> {
+    identical(@entry_of(id), entry_for(stored.row_of(id), row => key_of(row.record)))
+      and (stored.row_of(id)?.id else id) == id
+  }
+}
+
+spec fn has_distinct_ids<R: Owned, K: Owned>(entries: [Entry<R, K>]) -> Bool {
+  every j in 0..entries.size {
+    every i in 0..j { entries[i].id != entries[j].id }
+  }
+}
+
+spec fn SortedRows.share_key(self, a: Entry<R, K>?, b: Entry<R, K>?) -> Bool {
+  a is some(first) and b is some(second) and @is_same_key(first.key, second.key)
+}
+
+spec fn SortedRows.has_unique_keys(self) -> Bool {
+  every a: Id<R>, b: Id<R> { a == b or not @share_key(@entry_of(a), @entry_of(b)) }
+}
+
+// Returns a record's entry as it would be once the edits were made.
+spec fn Unique.entry_after(self, edits: Edits<R>, id: Id<R>) -> Entry<R, K>? {
+  change = edits.get(id) else return @sorted.entry_of(id)
+  entry_for(change.after, row => @key_of(row.record))
+}
+
+spec fn Unique.would_share_key(self, edits: Edits<R>, a: Id<R>, b: Id<R>) -> Bool {
+  a != b and @sorted.share_key(@entry_after(edits, a), @entry_after(edits, b))
+}
+
 // Whether a range includes the entry at this position in its index.
 spec fn Range.covers(self, at: Int) -> Bool { @start <= at < @end }
 
@@ -55,4 +102,50 @@ spec fn Range.is_part_of(self, wider: Range<R, K>, passes: fn(K) -> Bool) -> Boo
     and if @rows.is_valid() {
       every at, entry in @rows.items() { @covers(at) == (wider.covers(at) and passes(entry.key)) }
     }
+}
+
+// Whether every index agrees with the records, and no id that's in use could be given out again.
+pub spec fn Collection.is_valid(self) -> Bool {
+  for part in I {
+    if not @by[part].agrees_with(@by_id) { return false }
+  }
+
+  is_keyed_by_id(@by_id, @next_id)
+}
+
+spec fn is_keyed_by_id<R: Owned>(stored: ById<R>, next_id: Id<R>) -> Bool {
+  stored.is_valid()
+    and (every a: Id<R>, b: Id<R> { stored.precedes(a, b) == (a < b) })
+    and every id: Id<R> {
+      if stored.entry_of(id) is some(entry) { entry.key == id and id < next_id }
+    }
+}
+
+// Returns a record's row as it would be once the draft was committed.
+spec fn Draft.row_of(self, stored: ById<R>, id: Id<R>) -> Frozen<Row<R>>? {
+  if @edits.get(id) is some(change) { change.after } else { stored.row_of(id) }
+}
+
+// Whether each edit starts from the row that's stored now, and no id in use could be given out
+// again.
+spec fn Draft.starts_from(self, stored: ById<R>) -> Bool {
+  is_keyed_by_id(stored, @next_id) and every id, change in @edits {
+    id < @next_id and change.is_for(id) and identical(change.before, stored.row_of(id))
+  }
+}
+
+// Whether committing a draft would leave two records that some index forbids.
+spec fn Collection.would_clash(self, draft: Draft<R>) -> Bool {
+  for part in I {
+    if any a: Id<R>, b: Id<R> {
+      a != b
+        and draft.row_of(@by_id, a) is some(first)
+        and draft.row_of(@by_id, b) is some(second)
+        and @by[part].forbids(first.record, second.record)
+    } {
+      return true
+    }
+  }
+
+  false
 }

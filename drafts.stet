@@ -19,7 +19,7 @@ fn Draft.insert(edit self, take record: R) -> Id<R> {
 }
 
 // Replaces a record, or removes it if `after` is none. `stored` has the collection's rows.
-fn Draft.rewrite(edit self, id: Id<R>, take after: Frozen<Row<R>>?, stored: SortedRows<R, Id<R>>)
+fn Draft.rewrite(edit self, id: Id<R>, take after: Frozen<Row<R>>?, stored: ById<R>)
     fails Missing<R> {
   if edit @edits.get(id) is some(earlier) {
     if earlier.after is none { fail Missing { id } }

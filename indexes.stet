@@ -9,6 +9,12 @@ type Clash<R: Owned> = (Frozen<Row<R>>, Frozen<Row<R>>)
 pub trait RecordIndex<R: Owned>: Owned edits {
   else "Each field has to be a Unique or a Grouped of the collection's record type."
 
+  // Whether the index rules out having both of these records.
+  internal spec forbids(self, a: R, b: R) -> Bool
+
+  // Whether the index has just what it should for these rows, no two of which it forbids.
+  internal spec agrees_with(self, stored: ById<R>) -> Bool
+
   // Returns two rows that couldn't both be in the index once the edits were made.
   internal find_clash(self, edits: Edits<R>) -> Clash<R>? uses nothing
   internal make_edits(edit self, edits: Edits<R>) uses nothing
@@ -36,35 +42,133 @@ pub fn Unique.get(self, key: K) -> read Row<R>? {
 pub fn Unique.rows(self) -> Range<R, K> { @sorted.range() }
 
 pub Unique<R, K> is RecordIndex<R> {
+  spec fn forbids(self, a: R, b: R) -> Bool {
+    @key_of(a) is some(first) and @key_of(b) is some(second) and @sorted.is_same_key(first, second)
+  }
+
+  spec fn agrees_with(self, stored: ById<R>) -> Bool {
+    @sorted.mirrors(stored, @key_of) and @sorted.has_unique_keys()
+  }
+
   fn find_clash(self, edits: Edits<R>) -> Clash<R>? {
-    var arrivals = List<Entry<R, K>>()
-    for id, change in edits {
-      row = change.after else continue
-      key = @key_of(row.record) else continue
-
-      // A holder that's being edited gives up its key. If it keeps it, then it's an arrival too.
-      if @sorted.first_with(key) is some(holder) and not edits.has(holder.id) {
-        return (holder.row, row)
-      }
-
-      arrivals.push(Entry { key, id, row })
-    }
-
-    arrivals.sort_with((a, b) => @sorted.precedes(a.key, b.key))
-    for at in 1..arrivals.size {
-      if not @sorted.precedes(arrivals[at - 1].key, arrivals[at].key) {
-        return (arrivals[at - 1].row, arrivals[at].row)
+    claim if @sorted.is_valid()
+        and @sorted.has_unique_keys()
+        and every id, change in edits { change.is_for(id) } {
+      if result is some((first, second)) {
+        @would_share_key(edits, first.id, second.id)
+          and identical(some(first), @entry_after(edits, first.id)?.row)
+          and identical(some(second), @entry_after(edits, second.id)?.row)
+      } else {
+        every a: Id<R>, b: Id<R> { not @would_share_key(edits, a, b) }
       }
     }
 
-    none
+    arrivals = @arrivals(edits)
+    @sorted.find_taken_key(arrivals, edits) else @sorted.find_repeated_key(arrivals)
   }
 
   fn make_edits(edit self, edits: Edits<R>) {
+    claim every stored: ById<R>, next: ById<R> {
+      if (old self).agrees_with(stored)
+          and leads_to(stored, edits, next)
+          and every a: Id<R>, b: Id<R> { not (old self).would_share_key(edits, a, b) } {
+        @agrees_with(next)
+      }
+    }
+
     @sorted.make_edits(edits, row => @key_of(row.record))
   }
 
   fn clear(edit self) { @sorted.entries = Tree.new() }
+}
+
+// Returns the entries that the edited records would have.
+fn Unique.arrivals(self, edits: Edits<R>) -> List<Entry<R, K>> {
+  spec are_labeled = every id, change in edits { change.is_for(id) }
+
+  claim if are_labeled { has_distinct_ids(result) }
+  claim if are_labeled {
+    every entry in result {
+      edits.has(entry.id) and identical(some(entry), @entry_after(edits, entry.id))
+    }
+  }
+
+  claim every id, _ in edits {
+    if @entry_after(edits, id) is some(entry) {
+      any found in result { identical(found, entry) }
+    }
+  }
+
+  var entries = List<Entry<R, K>>()
+  for _, change in edits {
+    invariant if are_labeled { has_distinct_ids(entries) }
+    invariant if are_labeled {
+      every entry in entries {
+        edits.has(entry.id)
+          and not _rest.has(entry.id)
+          and identical(some(entry), @entry_after(edits, entry.id))
+      }
+    }
+
+    invariant every id, _ in edits {
+      if not _rest.has(id) and @entry_after(edits, id) is some(entry) {
+        any found in entries { identical(found, entry) }
+      }
+    }
+
+    if entry_for(change.after, row => @key_of(row.record)) is some(entry) { entries.push(entry) }
+  }
+
+  entries
+}
+
+// Returns a row that the edits leave alone, and an arrival that wants its key. A row that's being
+// edited doesn't count, since it's among the arrivals if it keeps its key.
+fn SortedRows.find_taken_key(self, arrivals: [Entry<R, K>], edits: Edits<R>) -> Clash<R>? {
+  claim if @is_valid() and @has_unique_keys() {
+    if result is some((held, wanted)) {
+      not edits.has(held.id)
+        and @entry_of(held.id) is some(holder)
+        and identical(holder.row, held)
+        and any arrival in arrivals {
+          identical(arrival.row, wanted) and @is_same_key(holder.key, arrival.key)
+        }
+    } else {
+      every arrival in arrivals, id: Id<R> {
+        edits.has(id) or not @share_key(@entry_of(id), arrival)
+      }
+    }
+  }
+
+  for arrival in arrivals {
+    if @first_with(arrival.key) is some(holder) and not edits.has(holder.id) {
+      return (holder.row, arrival.row)
+    }
+  }
+
+  none
+}
+
+// Returns two of these entries that have the same key under this ordering.
+fn SortedRows.find_repeated_key(self, take entries: List<Entry<R, K>>) -> Clash<R>? {
+  claim if @has_lawful_ordering() and has_distinct_ids(old entries) {
+    if result is some(clash) {
+      any a in old entries, b in old entries {
+        a.id != b.id and @is_same_key(a.key, b.key) and identical(clash, (a.row, b.row))
+      }
+    } else {
+      every a in old entries, b in old entries { a.id == b.id or not @is_same_key(a.key, b.key) }
+    }
+  }
+
+  entries.sort_with((a, b) => @precedes(a.key, b.key))
+  for at in 1..entries.size {
+    if not @precedes(entries[at - 1].key, entries[at].key) {
+      return (entries[at - 1].row, entries[at].row)
+    }
+  }
+
+  none
 }
 
 // An index in which any number of records may have the same key.
@@ -91,6 +195,9 @@ pub fn Grouped.group(self, key: K) -> Range<R, K> {
 pub fn Grouped.rows(self) -> Range<R, K> { @sorted.range() }
 
 pub Grouped<R, K> is RecordIndex<R> {
+  spec fn forbids(self, _a: R, _b: R) -> Bool { false }
+  spec fn agrees_with(self, stored: ById<R>) -> Bool { @sorted.mirrors(stored, @key_of) }
+
   fn find_clash(self, edits: Edits<R>) -> Clash<R>? {
     // A page or a terminal program outlives a panic. So if the key function is going to panic on a
     // record, it should do that now, and not when some of the indexes have been changed.
@@ -102,6 +209,10 @@ pub Grouped<R, K> is RecordIndex<R> {
   }
 
   fn make_edits(edit self, edits: Edits<R>) {
+    claim every stored: ById<R>, next: ById<R> {
+      if (old self).agrees_with(stored) and leads_to(stored, edits, next) { @agrees_with(next) }
+    }
+
     @sorted.make_edits(edits, row => @key_of(row.record))
   }
 

@@ -15,13 +15,16 @@ pub data Row<R: Owned> { id: Id<R>, record: R }
 // I is the user's record of indexes. They're read through `by`, as in `accounts.by.email.get(key)`.
 pub type Collection<R: Owned + Copy, I: record of RecordIndex<R>> {
   pub readonly by: I,
-  by_id: SortedRows<R, Id<R>>,
+  by_id: ById<R>,
   next_id: Id<R>,
 }
   // An edit that's refused changes nothing: no record, no index, and not even the next id.
   claim every pub method {
     if fails { identical(self, old self) }
   }
+
+// All of a collection's rows, with their ids as the keys.
+type ById<R: Owned> = SortedRows<R, Id<R>>
 
 // One step of a batch.
 pub type Change<R: Owned> = insert(R) | replace(Id<R>, R) | remove(Id<R>)
@@ -119,8 +122,18 @@ pub fn Collection.apply(edit self, take changes: List<Change<R>>) -> List<Id<R>>
 fn Collection.draft(self) -> Draft<R> { Draft { edits: Map(), next_id: @next_id } }
 
 fn Collection.commit(edit self, draft: Draft<R>) fails Conflict<R> {
+  spec is_ready = (old self).is_valid() and draft.starts_from(old @by_id)
+
+  claim if fails { identical(self, old self) } else { @next_id == draft.next_id }
+  claim if is_ready { fails == (old self).would_clash(draft) }
+  claim if is_ready and succeeds { @is_valid() }
+  claim if is_ready and succeeds {
+    every id: Id<R> { identical(@by_id.row_of(id), draft.row_of(old @by_id, id)) }
+  }
+
   @check(draft.edits)
   @by_id.make_edits(draft.edits, row => row.id)
+  prove if is_ready { leads_to(old @by_id, draft.edits, @by_id) }
   for part in I { @by[part].make_edits(draft.edits) }
   @next_id = draft.next_id
 }

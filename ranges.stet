@@ -5,6 +5,7 @@ part of multiindex
 // The indexes share one copy of each row, so an index can answer a lookup by itself. The id is
 // repeated here to save a search from visiting the row.
 type Entry<R: Owned, K: Owned> { key: K, id: Id<R>, row: Frozen<Row<R>> }
+  claim @id == @row.id
 
 // The entries are sorted by key and then by id, so one can be found in logarithmic time however
 // many have its key.
