@@ -110,15 +110,17 @@ pub spec fn Collection.is_valid(self) -> Bool {
     if not @by[part].agrees_with(@by_id) { return false }
   }
 
-  is_keyed_by_id(@by_id, @next_id)
+  is_keyed_by_id(@by_id) and @by_id.has_no_id_from(@next_id)
 }
 
-spec fn is_keyed_by_id<R: Owned>(stored: ById<R>, next_id: Id<R>) -> Bool {
+spec fn is_keyed_by_id<R: Owned>(stored: ById<R>) -> Bool {
   stored.is_valid()
     and (every a: Id<R>, b: Id<R> { stored.precedes(a, b) == (a < b) })
-    and every id: Id<R> {
-      if stored.entry_of(id) is some(entry) { entry.key == id and id < next_id }
-    }
+    and every id: Id<R> { (stored.entry_of(id)?.key else id) == id }
+}
+
+spec fn SortedRows.has_no_id_from(self, next_id: Id<R>) -> Bool {
+  every id: Id<R> { id < next_id or @entry_of(id) is none }
 }
 
 // Returns a record's row as it would be once the draft was committed.
@@ -129,7 +131,7 @@ spec fn Draft.row_of(self, stored: ById<R>, id: Id<R>) -> Frozen<Row<R>>? {
 // Whether each edit starts from the row that's stored now, and no id in use could be given out
 // again.
 spec fn Draft.starts_from(self, stored: ById<R>) -> Bool {
-  is_keyed_by_id(stored, @next_id) and every id, change in @edits {
+  is_keyed_by_id(stored) and stored.has_no_id_from(@next_id) and every id, change in @edits {
     id < @next_id and change.is_for(id) and identical(change.before, stored.row_of(id))
   }
 }
@@ -148,4 +150,30 @@ spec fn Collection.would_clash(self, draft: Draft<R>) -> Bool {
   }
 
   false
+}
+
+// Returns the record that has this id, found by a scan.
+pub spec fn Collection.record_of(self, id: Id<R>) -> R? { @by_id.row_of(id)?.record }
+
+// Whether the only difference from an earlier collection is what one id refers to.
+spec fn Collection.differs_only_at(self, before: Collection<R, I>, id: Id<R>, record: R?) -> Bool {
+  every each_id: Id<R> {
+    identical(@record_of(each_id), if each_id == id { record } else { before.record_of(each_id) })
+  }
+}
+
+// Whether an id's record has been removed.
+spec fn Collection.has_retired(self, id: Id<R>) -> Bool { id < @next_id and @record_of(id) is none }
+
+spec fn Collection.revives_no_id_of(self, before: Collection<R, I>) -> Bool {
+  every id: Id<R> {
+    if before.has_retired(id) { @has_retired(id) }
+  }
+}
+
+spec fn Change.names(self, id: Id<R>) -> Bool {
+  match self {
+    :insert(_) => false
+    :replace(named, _) | :remove(named) => named == id
+  }
 }

@@ -27,6 +27,6 @@ fn Draft.rewrite(edit self, id: Id<R>, take after: Frozen<Row<R>>?, stored: ById
     return
   }
 
-  before = stored.row_with(id) else fail Missing { id }
+  before = find_row(stored, id) else fail Missing { id }
   @edits[id] = Edit { before, after }
 }

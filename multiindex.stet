@@ -23,6 +23,16 @@ pub type Collection<R: Owned + Copy, I: record of RecordIndex<R>> {
     if fails { identical(self, old self) }
   }
 
+  // Every edit keeps the indexes in step with the records.
+  claim every pub method {
+    if (old self).is_valid() { @is_valid() }
+  }
+
+  // A removed record's id never finds another.
+  claim every pub method {
+    if (old self).is_valid() { @revives_no_id_of(old self) }
+  }
+
 // All of a collection's rows, with their ids as the keys.
 type ById<R: Owned> = SortedRows<R, Id<R>>
 
@@ -62,12 +72,20 @@ pub fn Collection.new(take indexes: I) -> Collection<R, I> {
 
 pub fn Collection.size(self) -> Size { @by_id.entries.size }
 
-pub fn Collection.get(self, id: Id<R>) -> read R? { (try @by_id.first_with(id)).row.record }
+pub fn Collection.get(self, id: Id<R>) -> read R? {
+  claim if @is_valid() { identical(result, @record_of(id)) }
+
+  (try find_row(@by_id, id)).record
+}
 
 // Returns all the records, in the order that they were inserted.
 pub fn Collection.rows(self) -> Range<R, Id<R>> { @by_id.range() }
 
 pub fn Collection.insert(edit self, take record: R) -> Id<R> fails Conflict<R> {
+  claim if (old self).is_valid() and succeeds {
+    (old self).record_of(result) is none and @differs_only_at(old self, result, old record)
+  }
+
   var draft = @draft()
   id = draft.insert(record)
   @commit(draft)
@@ -76,6 +94,8 @@ pub fn Collection.insert(edit self, take record: R) -> Id<R> fails Conflict<R> {
 
 // Puts a new record in place of an old one, under the same id.
 pub fn Collection.replace(edit self, id: Id<R>, take record: R) fails Conflict<R> | Missing<R> {
+  claim if (old self).is_valid() and succeeds { @differs_only_at(old self, id, old record) }
+
   var draft = @draft()
   draft.rewrite(id, Frozen.of(Row { id, record }), @by_id)
   @commit(draft)
@@ -93,8 +113,11 @@ pub fn Collection.update<R, I, E>(edit self, id: Id<R>, change: fn(edit R) fails
 // Removes a record and returns it, or returns none if there's no such record.
 pub fn Collection.remove(edit self, id: Id<R>) -> R? {
   claim if result is none { identical(self, old self) }
+  claim if (old self).is_valid() {
+    identical(result, (old self).record_of(id)) and @differs_only_at(old self, id, none)
+  }
 
-  row = try @by_id.row_with(id)
+  row = copy try find_row(@by_id, id)
   var draft = @draft()
   draft.edits[id] = Edit { before: row, after: none }
   @commit(draft) catch _ { panic("a removal can't cause a clash") }
@@ -106,8 +129,24 @@ pub fn Collection.remove(edit self, id: Id<R>) -> R? {
 // record after its removal fails with Missing.
 pub fn Collection.apply(edit self, take changes: List<Change<R>>) -> List<Id<R>>
     fails Conflict<R> | Missing<R> {
+  // The records that a batch doesn't name stay as they were.
+  claim every id: Id<R> {
+    if (old self).is_valid()
+        and id < old @next_id
+        and not (old changes).any(change => change.names(id)) {
+      identical(@record_of(id), (old self).record_of(id))
+    }
+  }
+
   var draft = @draft(), inserted = List<Id<R>>()
   for change in take changes {
+    invariant if @is_valid() { draft.starts_from(@by_id) and draft.next_id >= @next_id }
+    invariant every id, _ in draft.edits {
+      if @is_valid() and id < @next_id {
+        @record_of(id) is not none and (old changes).any(earlier => earlier.names(id))
+      }
+    }
+
     match take change {
       :insert(record) => inserted.push(draft.insert(record))
       :replace(id, record) => draft.rewrite(id, Frozen.of(Row { id, record }), @by_id)
@@ -117,6 +156,16 @@ pub fn Collection.apply(edit self, take changes: List<Change<R>>) -> List<Id<R>>
 
   @commit(draft)
   inserted
+}
+
+fn find_row<R: Owned>(stored: ById<R>, id: Id<R>) -> read Frozen<Row<R>>? {
+  claim if is_keyed_by_id(stored) { identical(result, stored.row_of(id)) }
+
+  prove if stored.is_valid() {
+    every entry in stored.items() { identical(stored.entry_of(entry.id), some(entry)) }
+  }
+
+  (try stored.first_with(id)).row
 }
 
 fn Collection.draft(self) -> Draft<R> { Draft { edits: Map(), next_id: @next_id } }

@@ -48,8 +48,6 @@ fn SortedRows.first_with(self, key: K) -> read Entry<R, K>? {
   if @precedes(key, entry.key) { none } else { entry }
 }
 
-fn SortedRows.row_with(self, key: K) -> Frozen<Row<R>>? { (try @first_with(key)).row }
-
 fn SortedRows.is_same_key(self, a: K, b: K) -> Bool { not @precedes(a, b) and not @precedes(b, a) }
 
 // Returns where an entry is, or would go.
