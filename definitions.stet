@@ -94,6 +94,11 @@ spec fn Unique.would_share_key(self, edits: Edits<R>, a: Id<R>, b: Id<R>) -> Boo
 // Whether a range includes the entry at this position in its index.
 spec fn Range.covers(self, at: Int) -> Bool { @start <= at < @end }
 
+// Whether a range includes the record that has this id.
+pub spec fn Range.includes(self, id: Id<R>) -> Bool {
+  any at in @start..@end { @rows.items()[at].id == id }
+}
+
 // Whether a range has exactly those of a wider one's entries whose keys pass a test, in the same
 // direction.
 spec fn Range.is_part_of(self, wider: Range<R, K>, passes: fn(K) -> Bool) -> Bool {
@@ -111,6 +116,15 @@ pub spec fn Collection.is_valid(self) -> Bool {
   }
 
   is_keyed_by_id(@by_id) and @by_id.has_no_id_from(@next_id)
+}
+
+// Whether each index has the same key function and ordering as one of these.
+pub spec fn Collection.has_indexes_like(self, indexes: I) -> Bool {
+  for part in I {
+    if not @by[part].is_like(indexes[part]) { return false }
+  }
+
+  true
 }
 
 spec fn is_keyed_by_id<R: Owned>(stored: ById<R>) -> Bool {

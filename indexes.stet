@@ -9,6 +9,9 @@ type Clash<R: Owned> = (Frozen<Row<R>>, Frozen<Row<R>>)
 pub trait RecordIndex<R: Owned>: Owned edits {
   else "Each field has to be a Unique or a Grouped of the collection's record type."
 
+  // Whether two indexes have the same key function and ordering.
+  internal spec is_like(self, other: Self) -> Bool
+
   // Whether the index rules out having both of these records.
   internal spec forbids(self, a: R, b: R) -> Bool
 
@@ -36,12 +39,27 @@ pub fn Unique.partial(take key_of: fn(R) -> K?, take precedes: fn(K, K) -> Bool)
 pub fn Unique.get(self, key: K) -> read Row<R>? {
   from self
 
+  claim if @sorted.is_valid() and result is some(row) {
+    identical(@sorted.row_of(row.id)?.value, some(row))
+  }
+
+  claim if @sorted.is_valid() and @sorted.has_unique_keys() {
+    every id: Id<R> {
+      (result?.id == id)
+        == (@sorted.entry_of(id) is some(entry) and @sorted.is_same_key(entry.key, key))
+    }
+  }
+
   (try @sorted.first_with(key)).row.value
 }
 
 pub fn Unique.rows(self) -> Range<R, K> { @sorted.range() }
 
 pub Unique<R, K> is RecordIndex<R> {
+  spec fn is_like(self, other: Unique<R, K>) -> Bool {
+    identical(@key_of, other.key_of) and identical(@sorted.precedes, other.sorted.precedes)
+  }
+
   spec fn forbids(self, a: R, b: R) -> Bool {
     @key_of(a) is some(first) and @key_of(b) is some(second) and @sorted.is_same_key(first, second)
   }
@@ -195,6 +213,10 @@ pub fn Grouped.group(self, key: K) -> Range<R, K> {
 pub fn Grouped.rows(self) -> Range<R, K> { @sorted.range() }
 
 pub Grouped<R, K> is RecordIndex<R> {
+  spec fn is_like(self, other: Grouped<R, K>) -> Bool {
+    identical(@key_of, other.key_of) and identical(@sorted.precedes, other.sorted.precedes)
+  }
+
   spec fn forbids(self, _a: R, _b: R) -> Bool { false }
   spec fn agrees_with(self, stored: ById<R>) -> Bool { @sorted.mirrors(stored, @key_of) }
 

@@ -28,6 +28,8 @@ pub type Collection<R: Owned + Copy, I: record of RecordIndex<R>> {
     if (old self).is_valid() { @is_valid() }
   }
 
+  claim every pub method { @has_indexes_like(old @by) }
+
   // A removed record's id never finds another.
   claim every pub method {
     if (old self).is_valid() { @revives_no_id_of(old self) }
@@ -174,6 +176,7 @@ fn Collection.commit(edit self, draft: Draft<R>) fails Conflict<R> {
   spec is_ready = (old self).is_valid() and draft.starts_from(old @by_id)
 
   claim if fails { identical(self, old self) } else { @next_id == draft.next_id }
+  claim @has_indexes_like(old @by)
   claim if is_ready { fails == (old self).would_clash(draft) }
   claim if is_ready and succeeds { @is_valid() }
   claim if is_ready and succeeds {

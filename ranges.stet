@@ -260,6 +260,9 @@ fn Range.within(self, low: Size, high: Size) -> Range<R, K> {
 
 pub Range<R, K> is Iterator {
   fn next(edit self) -> read Row<R>? {
+    claim identical(result, (old self).get(0))
+    claim every skipped: Size { identical(@get(skipped), (old self).get(skipped + 1)) }
+
     row = try @first()
     if @is_reversed { @end -= 1 } else { @start += 1 }
     row

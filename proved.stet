@@ -1,0 +1,96 @@
+// The package's rules as a user would state them, proved for a sample collection. This isn't a pub
+// module, so users can't import it.
+
+import ./multiindex { Collection, Grouped, Id, Range, Row, Unique, ascending, descending }
+
+pub data Account { email: Text, level: Int, is_active: Bool }
+pub data Indexes { email: Unique<Account, Text>, level: Grouped<Account, Int> }
+pub type Accounts = Collection<Account, Indexes>
+
+fn active_email(account: Account) -> Text? {
+  if account.is_active { account.email } else { none }
+}
+
+fn level_of(account: Account) -> Int { account.level }
+
+fn indexes() -> Indexes {
+  Indexes {
+    email: Unique.partial(active_email, ascending),
+    level: Grouped.new(level_of, descending),
+  }
+}
+
+// Every edit preserves this, by Collection's own claims. So it's true of any collection that began
+// as `no_accounts()`.
+spec fn is_sound(accounts: Accounts) -> Bool {
+  accounts.is_valid() and accounts.has_indexes_like(indexes())
+}
+
+pub fn no_accounts() -> Accounts {
+  claim is_sound(result)
+  claim every id: Id<Account> { result.record_of(id) is none }
+
+  Accounts.new(indexes())
+}
+
+spec fn uses_email(accounts: Accounts, id: Id<Account>, email: Text) -> Bool {
+  accounts.record_of(id) is some(account) and account.is_active and account.email == email
+}
+
+pub proof fn no_email_is_shared(accounts: Accounts, a: Id<Account>, b: Id<Account>, email: Text) {
+  require is_sound(accounts), uses_email(accounts, a, email), uses_email(accounts, b, email)
+  claim a == b
+}
+
+pub fn find_by_email(accounts: Accounts, email: Text) -> read Row<Account>? {
+  claim if is_sound(accounts) {
+    every id: Id<Account> { uses_email(accounts, id, email) == (result?.id == id) }
+  }
+
+  claim if is_sound(accounts) and result is some(row) { accounts.record_of(row.id) == row.record }
+
+  accounts.by.email.get(email)
+}
+
+pub fn at_level(accounts: Accounts, level: Int) -> Range<Account, Int> {
+  claim if is_sound(accounts) {
+    every id: Id<Account> {
+      result.includes(id) == (accounts.record_of(id)?.level == level)
+    }
+  }
+
+  accounts.by.level.group(level)
+}
+
+// The index is descending, so the higher level comes first.
+pub fn between_levels(accounts: Accounts, low: Int, high: Int) -> Range<Account, Int> {
+  claim if is_sound(accounts) {
+    every id: Id<Account> {
+      result.includes(id)
+        == (accounts.record_of(id) is some(account) and low < account.level < high)
+    }
+  }
+
+  accounts.by.level.rows().after(high).before(low)
+}
+
+pub fn highest(accounts: Accounts) -> read Row<Account>? {
+  claim if is_sound(accounts) and result is some(row) { accounts.record_of(row.id) == row.record }
+  claim every id: Id<Account> {
+    if is_sound(accounts) and accounts.record_of(id) is some(account) {
+      result is some(row) and row.record.level >= account.level
+    }
+  }
+
+  accounts.by.level.rows().first()
+}
+
+pub fn sign_up(edit accounts: Accounts, take account: Account) {
+  claim if is_sound(old accounts) {
+    fails
+      == ((old account).is_active
+        and any id: Id<Account> { uses_email(old accounts, id, (old account).email) })
+  }
+
+  _ = accounts.insert(account)
+}
