@@ -1,179 +1,6 @@
-// Rows in the order of a key, which is what every index is made of, and the ranges that read them.
+// Reading an index in order, whole or between bounds.
 
 part of multiindex
-
-// The indexes share one copy of each row, so an index can answer a lookup by itself. The id is
-// repeated here to save a search from visiting the row.
-type Entry<R: Owned, K: Owned> { key: K, id: Id<R>, row: Frozen<Row<R>> }
-  claim @id == @row.id
-
-// The entries are sorted by key and then by id, so one can be found in logarithmic time however
-// many have its key.
-type SortedRows<R: Owned, K: Owned> { precedes: fn(K, K) -> Bool, entries: Tree<Entry<R, K>> }
-
-fn SortedRows.new(take precedes: fn(K, K) -> Bool) -> SortedRows<R, K> {
-  SortedRows { precedes, entries: Tree.new() }
-}
-
-fn SortedRows.range(self) -> Range<R, K> { Range { rows: self, start: 0, end: @entries.size } }
-
-fn SortedRows.count_before(self, key: K) -> Size {
-  claim result <= @entries.size
-  claim if @is_valid() {
-    every at, entry in @items() { (at < result) == @precedes(entry.key, key) }
-  }
-
-  @entries.partition_point(entry => @precedes(entry.key, key))
-}
-
-fn SortedRows.count_through(self, key: K) -> Size {
-  claim result <= @entries.size
-  claim if @is_valid() {
-    every at, entry in @items() { (at >= result) == @precedes(key, entry.key) }
-  }
-
-  @entries.partition_point(entry => not @precedes(key, entry.key))
-}
-
-fn SortedRows.first_with(self, key: K) -> read Entry<R, K>? {
-  from self
-
-  claim if @is_valid() {
-    identical(result, @items().first_where(entry => @is_same_key(entry.key, key)))
-  }
-
-  position = @count_before(key)
-  if position == @entries.size { return none }
-  entry = @entries.at(position)
-  if @precedes(key, entry.key) { none } else { entry }
-}
-
-fn SortedRows.is_same_key(self, a: K, b: K) -> Bool { not @precedes(a, b) and not @precedes(b, a) }
-
-// Returns where an entry is, or would go.
-fn SortedRows.position_for(self, sought: Entry<R, K>) -> Size {
-  claim result <= @entries.size
-  claim if @is_valid() {
-    every at, entry in @items() { (at < result) == @goes_before(entry, sought) }
-  }
-
-  @entries.partition_point(entry => {
-    if entry.id < sought.id {
-      not @precedes(sought.key, entry.key)
-    } else {
-      @precedes(entry.key, sought.key)
-    }
-  })
-}
-
-// Returns the position of an entry that was added earlier.
-fn SortedRows.position_of(self, entry: Entry<R, K>) -> Size {
-  position = @position_for(entry)
-  if position == @entries.size or @entries.at(position).id != entry.id {
-    panic("an index lost a record, so its ordering isn't a consistent `<`")
-  }
-
-  position
-}
-
-fn SortedRows.add(edit self, take entry: Entry<R, K>) {
-  claim identical(@precedes, old @precedes)
-  claim if (old self).is_valid() and (old self).entry_of((old entry).id) is none {
-    @is_valid() and @differs_only_at(old self, (old entry).id, old entry)
-  }
-
-  position = @position_for(entry)
-  @entries.insert(position, entry)
-}
-
-fn SortedRows.remove(edit self, entry: Entry<R, K>) {
-  claim identical(@precedes, old @precedes)
-  claim if (old self).is_valid() { @is_valid() and @differs_only_at(old self, entry.id, none) }
-
-  _ = @entries.remove(@position_of(entry))
-}
-
-// Replaces an entry by one that has the same id and the same key, and so belongs in the same place.
-fn SortedRows.overwrite(edit self, take entry: Entry<R, K>) {
-  claim identical(@precedes, old @precedes)
-  claim if (old self).is_valid()
-      and (old self).entry_of((old entry).id) is some(leaving)
-      and @is_same_key(leaving.key, (old entry).key) {
-    @is_valid() and @differs_only_at(old self, (old entry).id, old entry)
-  }
-
-  position = @position_of(entry)
-  @entries.set(position, entry)
-}
-
-// Two entries may have the same key partway through, as they do in a swap.
-fn SortedRows.make_edits(edit self, edits: Edits<R>, key_of: fn(Row<R>) -> K?) {
-  spec is_up_to_date = (old self).is_valid() and every id, change in edits {
-    change.is_for(id) and identical((old self).entry_of(id), entry_for(change.before, key_of))
-  }
-
-  claim identical(@precedes, old @precedes)
-  claim if is_up_to_date {
-    @is_valid() and every id: Id<R> {
-      identical(
-        @entry_of(id),
-        if edits.get(id) is some(change) {
-          entry_for(change.after, key_of)
-        } else {
-          (old self).entry_of(id)
-        },
-      )
-    }
-  }
-
-  for _, change in edits {
-    invariant identical(@precedes, old @precedes)
-    invariant if is_up_to_date {
-      @is_valid() and every other: Id<R> {
-        identical(
-          @entry_of(other),
-          if not _rest.has(other) and edits.get(other) is some(done) {
-            entry_for(done.after, key_of)
-          } else {
-            (old self).entry_of(other)
-          },
-        )
-      }
-    }
-
-    @exchange(entry_for(change.before, key_of), entry_for(change.after, key_of))
-  }
-}
-
-// Replaces a record's entry. Either one is none if the index skips the record, or there's no
-// record.
-fn SortedRows.exchange(edit self, leaving: Entry<R, K>?, take arriving: Entry<R, K>?) {
-  claim identical(@precedes, old @precedes)
-  claim every id: Id<R> {
-    if (old self).is_valid()
-        and identical((old self).entry_of(id), leaving)
-        and ((old arriving)?.id else id) == id {
-      @is_valid() and @differs_only_at(old self, id, old arriving)
-    }
-  }
-
-  entry = take arriving else {
-    if leaving is some(earlier) { @remove(earlier) }
-    return
-  }
-
-  if leaving is some(earlier) {
-    if @is_same_key(earlier.key, entry.key) { return @overwrite(entry) }
-    @remove(earlier)
-  }
-
-  @add(entry)
-}
-
-fn entry_for<R: Owned, K: Owned>(row: Frozen<Row<R>>?, key_of: fn(Row<R>) -> K?) -> Entry<R, K>? {
-  present = try row
-  Entry { key: try key_of(present.value), id: present.id, row: present }
-}
 
 // Consecutive rows of an index, to loop over or to narrow. Rows with the same key come in the order
 // of their ids. A range borrows its collection, which can't be edited while the range is in use.
