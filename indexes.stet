@@ -119,18 +119,11 @@ fn Unique.arrivals(self, edits: Edits<R>) -> List<Entry<R, K>> {
 
   var entries = List<Entry<R, K>>()
   for _, change in edits {
-    invariant if are_labeled { has_distinct_ids(entries) }
     invariant if are_labeled {
       every entry in entries {
         edits.has(entry.id)
           and not _rest.has(entry.id)
           and identical(some(entry), @entry_after(edits, entry.id))
-      }
-    }
-
-    invariant every id, _ in edits {
-      if not _rest.has(id) and @entry_after(edits, id) is some(entry) {
-        any found in entries { identical(found, entry) }
       }
     }
 

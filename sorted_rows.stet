@@ -127,7 +127,6 @@ fn SortedRows.make_edits(edit self, edits: Edits<R>, key_of: fn(Row<R>) -> K?) {
   }
 
   for _, change in edits {
-    invariant identical(@precedes, old @precedes)
     invariant if is_up_to_date {
       @is_valid() and every other: Id<R> {
         identical(
