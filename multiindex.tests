@@ -44,3 +44,13 @@ test "a key function that panics does so in the check, before any index is chang
   check_party_of(1)
   expect tasks.isolated(() => check_party_of(0)) fails tasks.StopReport { .. }
 }
+
+fn at_most(a: Int, b: Int) -> Bool { a <= b }
+
+test "an ordering that isn't strict is caught by the first insert" {
+  sim.allow_panics(1)
+  expect tasks.isolated(() => {
+    var parties = Collection<Int, ByShare>.new(ByShare { share: Grouped.new(share_of, at_most) })
+    parties.insert(1)
+  }) fails tasks.StopReport { .. }
+}

@@ -82,6 +82,9 @@ fn SortedRows.add(edit self, take entry: Entry<R, K>) {
     @is_valid() and @differs_only_at(old self, (old entry).id, old entry)
   }
 
+  // With `<=` for an ordering, a unique index would accept every key and find none.
+  if @precedes(entry.key, entry.key) { panic("an index's ordering has to be strict, as `<` is") }
+
   position = @position_for(entry)
   @entries.insert(position, entry)
 }
