@@ -1,7 +1,7 @@
 // The package's rules as a user would state them, proved for a sample collection. This isn't a pub
 // module, so users can't import it.
 
-import ./multiindex { Collection, Grouped, Id, Range, Row, Unique, ascending, descending }
+import ./multiindex { Change, Collection, Grouped, Id, Range, Row, Unique, ascending, descending }
 
 pub data Account { email: Text, level: Int, is_active: Bool }
 pub data Indexes { email: Unique<Account, Text>, level: Grouped<Account, Int> }
@@ -20,8 +20,7 @@ fn indexes() -> Indexes {
   }
 }
 
-// Every edit preserves this, by Collection's own claims. So it's true of any collection that began
-// as `no_accounts()`.
+// This is true of `no_accounts()`, and stays true after any call that edits it.
 spec fn is_sound(accounts: Accounts) -> Bool {
   accounts.is_valid() and accounts.has_indexes_like(indexes())
 }
@@ -33,6 +32,26 @@ pub fn no_accounts() -> Accounts {
   Accounts.new(indexes())
 }
 
+pub type Call =
+  | insert(Account)
+  | replace(Id<Account>, Account)
+  | deactivate(Id<Account>)
+  | remove(Id<Account>)
+  | apply(List<Change<Account>>)
+
+// The claim holds whether the call succeeds or fails.
+pub fn make_call(edit accounts: Accounts, call: Call) {
+  claim if is_sound(old accounts) { is_sound(accounts) }
+
+  match call {
+    :insert(account) => _ = accounts.insert(account)
+    :replace(id, account) => accounts.replace(id, account)
+    :deactivate(id) => accounts.update(id, account => account.is_active = false)
+    :remove(id) => _ = accounts.remove(id)
+    :apply(changes) => _ = accounts.apply(changes)
+  }
+}
+
 spec fn uses_email(accounts: Accounts, id: Id<Account>, email: Text) -> Bool {
   accounts.record_of(id) is some(account) and account.is_active and account.email == email
 }
@@ -40,6 +59,12 @@ spec fn uses_email(accounts: Accounts, id: Id<Account>, email: Text) -> Bool {
 pub proof fn no_email_is_shared(accounts: Accounts, a: Id<Account>, b: Id<Account>, email: Text) {
   require is_sound(accounts), uses_email(accounts, a, email), uses_email(accounts, b, email)
   claim a == b
+}
+
+pub fn find_by_id(accounts: Accounts, id: Id<Account>) -> read Account? {
+  claim if is_sound(accounts) { result == accounts.record_of(id) }
+
+  accounts.get(id)
 }
 
 pub fn find_by_email(accounts: Accounts, email: Text) -> read Row<Account>? {
