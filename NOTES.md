@@ -11,3 +11,15 @@
 4. A conflict is real: the two records that it names would have shared a key in the index that it names. Only a batch's end result counts, so two records can swap a key.
 5. An edit changes only the records that it names, and a removed record's id never finds another record.
 6. Editing one record takes logarithmic time for each index, whatever order the keys come in and however large a group is.
+
+## Other rules
+- Ids count up from 1 in the order of insertion, and a refused edit uses none up.
+- Rows with the same key come in the order of their ids, even after a record leaves a group and comes back.
+- A batch's changes count in order. A record's last change wins, and a change to a record that the batch has already removed fails with `Missing`.
+- `Missing` is reported before any conflict. If several indexes have a clash, the conflict names the first that's declared.
+- A conflict's `first` is the record that already has the key, unless both were edited. Then it's the one that the batch named first.
+- A conflict's message has the ids and the index's name, but no keys or records, since those may not be fit for a log.
+- Bounds that cross give an empty range, and a bound never widens a range.
+- A new collection is empty, even if its indexes were copied from one that has records.
+- If a key function panics on a record, it does so before anything has changed.
+- The indexes may be a tuple, and a conflict then names one by its position, from "0".

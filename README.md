@@ -1,2 +1,106 @@
 # multiindex
-A collection of records with typed unique, grouped, compound and partial indexes. SPEC.md describes it.
+A Stet package that keeps records under any number of typed indexes, so that they can be found by key, range or group. An edit or a batch either updates every index, or changes nothing and names the index and the records that clash.
+
+Add it with `stet add PATH/TO/THIS/FOLDER you/multiindex`.
+
+```stet
+import you/multiindex { Collection, Grouped, Unique, ascending }
+
+data Piece { owner: Text, square: Int? }  // A captured piece has no square.
+
+// Each field is an index. Its name is the one that lookups and conflicts use.
+data Indexes { square: Unique<Piece, Int>, owner: Grouped<Piece, Text> }
+
+fn square_of(piece: Piece) -> Int? { piece.square }
+fn owner_of(piece: Piece) -> Text { piece.owner }
+
+fn main() {
+  var board = Collection<Piece, Indexes>.new(Indexes {
+    square: Unique.partial(square_of, ascending),
+    owner: Grouped.new(owner_of, ascending),
+  })
+
+  king = board.insert(Piece { owner: "white", square: 4 })
+  rook = board.insert(Piece { owner: "white", square: 7 })
+
+  // Prints "record 2 and record 1 would share a key in the index square".
+  board.update(king, piece => piece.square = 7) catch problem { Console.print("{problem}") }
+
+  // A batch is judged by its end result, so the two can swap.
+  _ = board.apply([
+    :replace(king, Piece { owner: "white", square: 7 }),
+    :replace(rook, Piece { owner: "white", square: 4 }),
+  ])
+
+  if board.by.square.get(7) is some(row) { Console.print("piece {row.id} is on square 7") }
+  for row in board.by.owner.group("white") { Console.print("white has piece {row.id}") }
+}
+```
+
+demo/main.stet is a longer program, with case-blind emails and a compound index. Build it with `stet build demo/main.stet -o tmp/demo`, and run `tmp/demo`.
+
+## Indexes
+| Kind | How to make it |
+|-|-|
+| Unique | `Unique.new(key_of, ordering)` |
+| Grouped | `Grouped.new(key_of, ordering)` |
+| Partial | `Unique.partial` or `Grouped.partial`, with a key function that returns none to skip a record |
+| Compound | Any of those, with a tuple for a key |
+
+Key functions and orderings are named functions, which the index stores. The compiler keeps them from using ports, so they always give the same answer for the same record. It also rejects a key of the wrong type, and an index of another record type.
+
+An ordering is `ascending`, `descending`, `pairwise(_, _, first, second)` for a pair, or your own `fn(K, K) -> Bool`. Yours has to act as `<` does, as for a sort, and must not panic. Two keys count as the same if neither comes before the other. One that says a key comes before itself panics at the first insert, but other faults, such as comparing floats that may be NaN, can give wrong answers.
+
+## Edits
+| Call | What it does |
+|-|-|
+| `insert(record)` | Adds a record and returns its id. |
+| `replace(id, record)` | Replaces a record, which keeps its id. |
+| `update(id, record => …)` | Replaces a record with an edited copy, unless the closure fails. |
+| `remove(id)` | Removes a record and returns it, or returns none. |
+| `apply(changes)` | Makes a list of `:insert(record)`, `:replace(id, record)` and `:remove(id)` together, and returns the new ids. |
+
+A clash fails with `Conflict { index, first, second }`. `first` and `second` each have a `record` as the edit would have left it, and its `id`, which is none for a new one. Naming a record that isn't there fails with `Missing { id }`, except in `remove`.
+
+## Lookups
+A row has an `id` and a `record`. Lookups borrow rows, and copy none.
+
+| Call | What it returns |
+|-|-|
+| `get(id)`, `size()` | A record or none, and the number of records |
+| `by.NAME.get(key)` | The row with that key in a unique index, or none |
+| `by.NAME.group(key)` | The range of rows with that key in a grouped index |
+| `by.NAME.rows()`, `rows()` | The range of all an index's rows, or of all the collection's by id |
+
+A range is an iterator, in the index's order. It also has these:
+
+| Call | What it returns |
+|-|-|
+| `size()`, `is_empty()`, `first()`, `last()`, `get(n)` | What a list's would, without visiting the other rows |
+| `after(key)`, `at_or_after(key)`, `before(key)`, `at_or_before(key)` | A narrower range, going by the index's ordering |
+| `with_prefix(key => ("red", key.1))` | The rows whose compound key begins with "red". Only fill in the parts that the ordering compares first. |
+| `reversed()` | The same rows, last first |
+
+## Cost
+Each index is a balanced tree, and they all share one copy of each record. Editing a record takes logarithmic time for each index. So does a lookup, and each row that's read from a range.
+
+These rough times are from test/large.stet, which has three indexes and visits the records in random order.
+
+| Records | Insert | Look up | Update | Remove |
+|-:|-:|-:|-:|-:|
+| 1,000 | 2 µs | 0.3 µs | 3 µs | 2 µs |
+| 1,000,000 | 5 µs | 2 µs | 14 µs | 12 µs |
+
+The package goes through your record of indexes with Stet's *parts*, which are still experimental.
+
+## What's proved
+Stet proves generic code for the types that it's given. These are proved for the sample collection in proved.stet, which has a partial unique index and a grouped one, and for calls that don't panic. That file also shows how to prove them for your own types.
+
+- After every edit, each index has exactly the records that have a key in it, in order, and no two records share a key in a unique index. A lookup by id, key, group or bound finds just what a scan would.
+- Once a batch's end result has been worked out, it's refused exactly when two records in it would clash, and otherwise it's stored. Working it out from the list of changes is only tested.
+- `insert`, `replace` and `remove` change just the one record, as asked. A batch leaves alone the records that it doesn't name, and a removed record's id never finds another.
+- An edit or a batch that fails changes nothing.
+- Every tree stays balanced, so its depth is at most 2.41 × log₂(size + 1).
+
+## What's only tested
+tests/model.tests compares random edits and batches with a list that's scanned. That and the example tests cover the end result of a batch or an `update`, when `Missing` is reported, what a `Conflict` holds, `with_prefix`, `reversed`, `last`, `size`, the collection's own `rows`, and compound keys. Running time is only measured.
