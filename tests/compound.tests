@@ -55,6 +55,15 @@ test "a prefix matches by the index's ordering, and can be narrowed further" {
   expect players.by.shirt.rows().with_prefix(key => (absent, key.1)).is_empty()
 }
 
+test "a prefix keeps the bounds and the direction of its range" {
+  players = league()
+  shirts = players.by.shirt.rows()
+  expect names(shirts.after(("red", 1)).with_prefix(key => ("red", key.1))) == "da"
+  expect names(shirts.before(("red", 9)).with_prefix(key => ("red", key.1))) == "cd"
+  expect names(shirts.before(("red", 9)).with_prefix(key => ("white", key.1))) == ""
+  expect names(shirts.reversed().with_prefix(key => ("red", key.1))) == "adc"
+}
+
 test "a prefix can have several parts" {
   players = league()
   expect names(players.by.roster.rows().with_prefix(key => ("red", 2, key.2))) == "da"
