@@ -3,6 +3,7 @@
 ## Open questions
 - **What identifies a record?** SPEC.md names no primary key, so the collection gives each record an id. Records can't be loaded under ids of the user's choosing. A key that has to outlive the collection goes in the record, under a unique index.
 - **Should a conflict list every clash?** It names one index and two records. An edit with several clashes shows the next one once the first is mended.
+- **Should `with_prefix` take the prefix itself, and not a closure?** Filling in a later part would then not compile, where now it panics, and no call would have to scan (README.md, Cost). But every caller would have to change, so the closure stays.
 
 ## Rules that must always hold
 1. A lookup by key, range or group finds exactly what a scan of all the records would, in the index's order.

@@ -78,11 +78,15 @@ A range is an iterator, in the index's order. It also has these:
 |-|-|
 | `size()`, `is_empty()`, `first()`, `last()`, `get(n)` | What a list's would, without visiting the other rows |
 | `after(key)`, `at_or_after(key)`, `before(key)`, `at_or_before(key)` | A narrower range, going by the index's ordering |
-| `with_prefix(key => ("red", key.1))` | The rows whose compound key begins with "red". Only fill in the parts that the ordering compares first. |
+| `with_prefix(key => ("red", key.1))` | The rows whose compound key begins with "red" |
 | `reversed()` | The same rows, last first |
+
+`with_prefix` has to fill in the parts that the ordering compares first, or the matches needn't be consecutive. Any other call, such as `key => (key.0, 3)`, panics unless it happens to find just what a scan would. To find rows by a later part, give that part an index of its own. This check is complete for tuples that are compared from left to right, as `ascending`, `descending` and `pairwise` do, and a `fill_in` that overwrites whole parts with fixed values. For other keys and orderings it only tries a few rows, and can miss the mistake.
 
 ## Cost
 Each index is a balanced tree, and they all share one copy of each record. Editing a record takes logarithmic time for each index. So does a lookup, and each row that's read from a range.
+
+The exception is a `with_prefix` on a key of three or more parts, if a part after the first has the same value in nearly every row. It may then be unable to tell whether that part was filled in. So it tries each row that it found, or each row of the index if it was given a still later part.
 
 These rough times are from test/large.stet, which has three indexes and visits the records in random order.
 

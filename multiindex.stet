@@ -2,7 +2,7 @@
 
 pub module
 
-part definitions, drafts, indexes, orderings, ranges, sorted_rows
+part definitions, drafts, indexes, orderings, prefixes, ranges, sorted_rows
 
 import ./tree { Tree }
 

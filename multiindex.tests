@@ -1,3 +1,4 @@
+import random
 import sim
 import tasks
 
@@ -53,4 +54,94 @@ test "an ordering that isn't strict is caught by the first insert" {
     var parties = Collection<Int, ByShare>.new(ByShare { share: Grouped.new(share_of, at_most) })
     parties.insert(1)
   }) fails tasks.StopReport { .. }
+}
+
+data ByKey<K: Owned> { key: Grouped<K, K> }
+
+fn itself<K: Owned + Copy>(key: K) -> K { key }
+
+// Returns false if `fill_in` was refused. Otherwise the rows have to be those that a scan finds.
+fn expect_scan_or_refusal<K: KeyParts + Ordered + Key>(
+  keys: [K],
+  fill_in: pure fn(K) -> K,
+) -> Bool {
+  var stored = Collection<K, ByKey<K>>.new(ByKey { key: Grouped.new(itself, ascending) })
+  for key in keys { _ = stored.insert(key) }
+  if stored.by.key.sorted.find_prefix(fill_in) is none { return false }
+
+  found = stored.by.key.rows().with_prefix(fill_in).map(row => row.record)
+  expect found == keys.filter(key => fill_in(key) == key).sorted()
+  true
+}
+
+test "on every small index of pairs, a later part gives a scan's rows or is refused" {
+  number = each(0..=3)
+  for chosen in 0..1 << 9 {
+    var keys = List<(Int, Int)>()
+    for bit in 0..9 {
+      if (chosen >> bit) % 2 == 1 { keys.push((bit / 3, bit % 3)) }
+    }
+
+    _ = expect_scan_or_refusal(keys, key => (key.0, number))
+    expect expect_scan_or_refusal(keys, key => (number, key.1))
+  }
+}
+
+type Digit = Int where 0 <= it < 3
+type Digits = (Digit, Digit, Digit, Digit)
+
+// Tries each of the 16 choices of parts to fill in, and expects a true prefix to be accepted.
+fn try_every_choice(keys: [Digits], wanted: Digits) {
+  nested = keys.map(key => ((key.0, key.1), (key.2, key.3)))
+  for choice in 0..16 {
+    is_prefix = [0b0000, 0b1000, 0b1100, 0b1110, 0b1111].has(choice)
+    expect expect_scan_or_refusal(keys, key => filled(key, wanted, choice)) or not is_prefix
+
+    is_accepted = expect_scan_or_refusal(nested, (((a, b), (c, d))) => {
+      key = filled((a, b, c, d), wanted, choice)
+      ((key.0, key.1), (key.2, key.3))
+    })
+
+    expect is_accepted or not is_prefix
+  }
+}
+
+fn filled(key: Digits, wanted: Digits, choice: Int) -> Digits {
+  (
+    if (choice & 0b1000) != 0 { wanted.0 } else { key.0 },
+    if (choice & 0b0100) != 0 { wanted.1 } else { key.1 },
+    if (choice & 0b0010) != 0 { wanted.2 } else { key.2 },
+    if (choice & 0b0001) != 0 { wanted.3 } else { key.3 },
+  )
+}
+
+test "any choice of parts gives a scan's rows or is refused" (keys: List<Digits>, wanted: Digits) {
+  try_every_choice(keys, wanted)
+}
+
+fn mostly_one(edit rng: random.Rng, rarity: Int) -> Digit {
+  if rng.below(rarity) == 0 { rng.below(3) } else { 1 }
+}
+
+// These are the hardest, since the rows that are tried may all agree on a part.
+test "so does any choice among keys that are mostly alike" (seed: u64) {
+  var rng = random.new(seed)
+  rarities = List.filled_by(4, _ => 1 + rng.below(3) * 4)
+  keys = List.filled_by(30, _ => {
+    digits = rarities.map(rarity => mostly_one(edit rng, rarity))
+    (digits[0], digits[1], digits[2], digits[3])
+  })
+
+  try_every_choice(keys, (1, 1, 1, 1))
+}
+
+test "a later part is refused even if only one row doesn't have it" {
+  odd_one = each(1..39)
+  keys = List.filled_by(40, number => (number, number != odd_one))
+  expect not expect_scan_or_refusal(keys, key => (key.0, true))
+}
+
+test "a later part is refused even if all the rows have the same first part" {
+  keys = [(1, 1, 1), (1, 0, 1), (1, 1, 1), (1, 1, 0)]
+  expect not expect_scan_or_refusal(keys, key => (key.0, key.1, 1))
 }

@@ -70,12 +70,13 @@ pub fn Range.at_or_before(self, key: K) -> Range<R, K> {
 
 // Keeps the rows whose compound key begins with some given parts. `fill_in` returns a key with
 // those parts overwritten, as `key => ("red", key.1)` does, so the index's own ordering decides
-// what matches. They have to be the parts that it compares first, or the rows aren't consecutive.
-pub fn Range.with_prefix(self, fill_in: pure fn(K) -> K) -> Range<R, K> {
+// what matches. They have to be the parts that it compares first. Otherwise the rows needn't be
+// consecutive, and this panics if it sees that.
+pub fn Range.with_prefix<R, K: KeyParts>(self, fill_in: pure fn(K) -> K) -> Range<R, K> {
   from self
 
-  low = @rows.entries.partition_point(entry => @rows.precedes(entry.key, fill_in(entry.key)))
-  high = @rows.entries.partition_point(entry => not @rows.precedes(fill_in(entry.key), entry.key))
+  (low, high) = @rows.find_prefix(fill_in)
+    else panic("with_prefix has to fill in the parts that the index's ordering compares first")
   @within(low, high)
 }
 

@@ -1,4 +1,6 @@
 import multiindex { Collection, Conflict, Grouped, Range, Unique, ascending, descending, pairwise }
+import sim
+import tasks
 
 data Player { name: Text, team: Text, shirt: Int, goals: Int }
 
@@ -67,4 +69,25 @@ test "a prefix keeps the bounds and the direction of its range" {
 test "a prefix can have several parts" {
   players = league()
   expect names(players.by.roster.rows().with_prefix(key => ("red", 2, key.2))) == "da"
+}
+
+test "filling in a later part panics, in place of giving wrong rows" {
+  sim.allow_panics(1)
+  expect tasks.isolated(() => {
+    players = league()
+    players.by.shirt.rows().with_prefix(key => (key.0, 9)).size()
+  }) fails tasks.StopReport { .. }
+}
+
+data ByShirt { shirt: Unique<Player, (Text, Int)> }
+
+fn number_first(a: (Text, Int), b: (Text, Int)) -> Bool { (a.1, a.0) < (b.1, b.0) }
+
+test "a later part is a prefix if the ordering compares it first" {
+  var players =
+    Collection<Player, ByShirt>.new(ByShirt { shirt: Unique.new(team_and_shirt, number_first) })
+
+  source = league()
+  for row in source.rows() { _ = players.insert(row.record) }
+  expect names(players.by.shirt.rows().with_prefix(key => (key.0, 9))) == "ba"
 }

@@ -9,9 +9,10 @@ data Ticket { seat: Int, is_used: Bool = false }
 
 data Indexes {
   seat: Unique<Ticket, Int>,
-  is_used: Grouped<Ticket, Bool>,     // One group has every record.
-  aisle: Unique<Ticket, (Int, Int)>,  // Each prefix has half of them.
-  unused_seat: Grouped<Ticket, Int>,  // It's partial, and each group has one record.
+  is_used: Grouped<Ticket, Bool>,           // One group has every record.
+  aisle: Unique<Ticket, (Int, Int)>,        // Each prefix has half of them.
+  place: Unique<Ticket, (Bool, Int, Int)>,  // Every key has the same first part.
+  unused_seat: Grouped<Ticket, Int>,        // It's partial, and each group has one record.
 }
 
 type Tickets = Collection<Ticket, Indexes>
@@ -19,6 +20,7 @@ type Tickets = Collection<Ticket, Indexes>
 fn seat_of(ticket: Ticket) -> Int { ticket.seat }
 fn is_used(ticket: Ticket) -> Bool { ticket.is_used }
 fn aisle_and_seat(ticket: Ticket) -> (Int, Int) { (ticket.seat % 2, ticket.seat) }
+fn place_of(ticket: Ticket) -> (Bool, Int, Int) { (ticket.is_used, ticket.seat % 2, ticket.seat) }
 
 fn unused_seat(ticket: Ticket) -> Int? {
   if ticket.is_used { none } else { ticket.seat }
@@ -40,6 +42,7 @@ fn sold(size: Size, arrival: Arrival) -> Tickets {
     seat: Unique.new(seat_of, ascending),
     is_used: Grouped.new(is_used, ascending),
     aisle: Unique.new(aisle_and_seat, pairwise(_, _, ascending, descending)),
+    place: Unique.new(place_of, ascending),
     unused_seat: Grouped.partial(unused_seat, descending),
   })
 
@@ -67,6 +70,8 @@ type Call =
   | group
   | bounds
   | prefix
+  | long_prefix
+  | shared_prefix
   | first_rows
 
 // Makes a call about the first, the middle and the last record.
@@ -111,6 +116,13 @@ fn make_about(edit tickets: Tickets, call: Call, id: Id<Ticket>, free_seat: Int)
     :prefix => {
       aisle = tickets.by.aisle.rows().with_prefix(key => (ticket.seat % 2, key.1))
       expect aisle.size() == size / 2
+    }
+    :long_prefix => {
+      aisle = tickets.by.place.rows().with_prefix(key => (false, ticket.seat % 2, key.2))
+      expect aisle.size() == size / 2
+    }
+    :shared_prefix => {
+      expect tickets.by.place.rows().with_prefix(key => (false, key.1, key.2)).size() == size
     }
     :first_rows => {
       var rows = tickets.by.seat.rows().reversed()
