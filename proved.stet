@@ -1,10 +1,17 @@
 // The package's rules as a user would state them, proved for a sample collection. This isn't a pub
 // module, so users can't import it.
 
-import ./multiindex { Change, Collection, Grouped, Id, Range, Row, Unique, ascending, descending }
+import ./multiindex { Change, Collection, Grouped, Id, Range, Row, Unique }
+import ./multiindex { ascending, descending, pairwise }
 
-pub data Account { email: Text, level: Int, is_active: Bool }
-pub data Indexes { email: Unique<Account, Text>, level: Grouped<Account, Int> }
+pub data Account { email: Text, level: Int, team: Text, desk: Int, is_active: Bool }
+
+pub data Indexes {
+  email: Unique<Account, Text>,  // It's partial, and keys that differ can tie.
+  level: Grouped<Account, Int>,
+  desk: Unique<Account, (Text, Int)>,  // It's compound, and each part has its own ordering.
+}
+
 pub type Accounts = Collection<Account, Indexes>
 
 fn active_email(account: Account) -> Text? {
@@ -12,11 +19,14 @@ fn active_email(account: Account) -> Text? {
 }
 
 fn level_of(account: Account) -> Int { account.level }
+fn team_and_desk(account: Account) -> (Text, Int) { (account.team, account.desk) }
+fn ignoring_case(a: Text, b: Text) -> Bool { a.lower_ascii() < b.lower_ascii() }
 
 fn indexes() -> Indexes {
   Indexes {
-    email: Unique.partial(active_email, ascending),
+    email: Unique.partial(active_email, ignoring_case),
     level: Grouped.new(level_of, descending),
+    desk: Unique.new(team_and_desk, pairwise(_, _, ascending, descending)),
   }
 }
 
@@ -53,11 +63,28 @@ pub fn make_call(edit accounts: Accounts, call: Call) {
 }
 
 spec fn uses_email(accounts: Accounts, id: Id<Account>, email: Text) -> Bool {
-  accounts.record_of(id) is some(account) and account.is_active and account.email == email
+  accounts.record_of(id) is some(account)
+    and account.is_active
+    and account.email.lower_ascii() == email.lower_ascii()
+}
+
+spec fn uses_desk(accounts: Accounts, id: Id<Account>, team: Text, desk: Int) -> Bool {
+  accounts.record_of(id) is some(account) and account.team == team and account.desk == desk
 }
 
 pub proof fn no_email_is_shared(accounts: Accounts, a: Id<Account>, b: Id<Account>, email: Text) {
   require is_sound(accounts), uses_email(accounts, a, email), uses_email(accounts, b, email)
+  claim a == b
+}
+
+pub proof fn no_desk_is_shared(
+  accounts: Accounts,
+  a: Id<Account>,
+  b: Id<Account>,
+  team: Text,
+  desk: Int,
+) {
+  require is_sound(accounts), uses_desk(accounts, a, team, desk), uses_desk(accounts, b, team, desk)
   claim a == b
 }
 
@@ -75,6 +102,16 @@ pub fn find_by_email(accounts: Accounts, email: Text) -> read Row<Account>? {
   claim if is_sound(accounts) and result is some(row) { accounts.record_of(row.id) == row.record }
 
   accounts.by.email.get(email)
+}
+
+pub fn find_by_desk(accounts: Accounts, team: Text, desk: Int) -> read Row<Account>? {
+  claim if is_sound(accounts) {
+    every id: Id<Account> { uses_desk(accounts, id, team, desk) == (result?.id == id) }
+  }
+
+  claim if is_sound(accounts) and result is some(row) { accounts.record_of(row.id) == row.record }
+
+  accounts.by.desk.get((team, desk))
 }
 
 pub fn at_level(accounts: Accounts, level: Int) -> Range<Account, Int> {
@@ -111,10 +148,12 @@ pub fn highest(accounts: Accounts) -> read Row<Account>? {
 }
 
 pub fn sign_up(edit accounts: Accounts, take account: Account) {
+  spec new = old account
+
   claim if is_sound(old accounts) {
     fails
-      == ((old account).is_active
-        and any id: Id<Account> { uses_email(old accounts, id, (old account).email) })
+      == ((new.is_active and any id: Id<Account> { uses_email(old accounts, id, new.email) })
+        or any id: Id<Account> { uses_desk(old accounts, id, new.team, new.desk) })
   }
 
   _ = accounts.insert(account)
