@@ -191,3 +191,51 @@ spec fn Change.names(self, id: Id<R>) -> Bool {
     :replace(named, _) | :remove(named) => named == id
   }
 }
+
+pub spec fn count_inserts<R: Owned>(changes: [Change<R>]) -> Int {
+  changes.count(change => change is :insert(_))
+}
+
+// A batch's end result. Returns the record that would have this id if the changes were made one by
+// one, with no regard for the indexes.
+pub spec fn Collection.record_after(self, changes: [Change<R>], id: Id<R>) -> R? {
+  last = changes.last() else return @record_of(id)
+  earlier = changes[..changes.size - 1]
+  match last {
+    :insert(record) if Int(id) == Int(@next_id) + count_inserts(earlier) => record
+    :replace(named, record) if named == id => record
+    :remove(named) if named == id => none
+    else => @record_after(earlier, id)
+  }
+}
+
+// Whether the change at this position names a record that isn't there when its turn comes.
+spec fn Collection.misses_at(self, changes: [Change<R>], at: Int, id: Id<R>) -> Bool {
+  0 <= at < changes.size and changes[at].names(id) and @record_after(changes[..at], id) is none
+}
+
+// Whether every change finds the record that it names.
+pub spec fn Collection.finds_all(self, changes: [Change<R>]) -> Bool {
+  every at in 0..changes.size, id: Id<R> { not @misses_at(changes, at, id) }
+}
+
+// Whether this is the first id that a change names and doesn't find.
+pub spec fn Collection.misses_first(self, changes: [Change<R>], id: Id<R>) -> Bool {
+  any at in 0..changes.size { @misses_at(changes, at, id) and @finds_all(changes[..at]) }
+}
+
+// Whether a batch's end result has two records that some index forbids.
+pub spec fn Collection.clashes_after(self, changes: [Change<R>]) -> Bool {
+  for part in I {
+    if any a: Id<R>, b: Id<R> {
+      a != b
+        and @record_after(changes, a) is some(first)
+        and @record_after(changes, b) is some(second)
+        and @by[part].forbids(first, second)
+    } {
+      return true
+    }
+  }
+
+  false
+}

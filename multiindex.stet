@@ -131,6 +131,27 @@ pub fn Collection.remove(edit self, id: Id<R>) -> R? {
 // record after its removal fails with Missing.
 pub fn Collection.apply(edit self, take changes: List<Change<R>>) -> List<Id<R>>
     fails Conflict<R> | Missing<R> {
+  spec before = old self
+  spec batch = old changes
+
+  claim if before.is_valid() and succeeds {
+    every id: Id<R> { identical(@record_of(id), before.record_after(batch, id)) }
+  }
+
+  claim if succeeds {
+    result.size == count_inserts(batch)
+      and Int(@next_id) == Int(before.next_id) + result.size
+      and every at, id in result { Int(id) == Int(before.next_id) + at }
+  }
+
+  claim if before.is_valid() {
+    if before.finds_all(batch) {
+      if before.clashes_after(batch) { fails Conflict { .. } } else { succeeds }
+    } else {
+      fails Missing(missing) and before.misses_first(batch, missing.id)
+    }
+  }
+
   // The records that a batch doesn't name stay as they were.
   claim every id: Id<R> {
     if (old self).is_valid()
@@ -141,8 +162,18 @@ pub fn Collection.apply(edit self, take changes: List<Change<R>>) -> List<Id<R>>
   }
 
   var draft = @draft(), inserted = List<Id<R>>()
-  for change in take changes {
+  for done, change in take changes {
+    invariant inserted.size == count_inserts(batch[..done])
+    invariant Int(draft.next_id) == Int(@next_id) + inserted.size
+    invariant every at, id in inserted { Int(id) == Int(@next_id) + at }
     invariant if @is_valid() { draft.starts_from(@by_id) and draft.next_id >= @next_id }
+    invariant if @is_valid() {
+      every id: Id<R> {
+        identical(draft.row_of(@by_id, id)?.record, @record_after(batch[..done], id))
+      }
+    }
+
+    invariant if @is_valid() { @finds_all(batch[..done]) }
     invariant every id, _ in draft.edits {
       if @is_valid() and id < @next_id {
         @record_of(id) is not none and (old changes).any(earlier => earlier.names(id))

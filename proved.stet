@@ -158,3 +158,20 @@ pub fn sign_up(edit accounts: Accounts, take account: Account) {
 
   _ = accounts.insert(account)
 }
+
+// Neither change would be accepted by itself.
+pub fn swap_accounts(edit accounts: Accounts, a: Id<Account>, b: Id<Account>) {
+  spec before = old accounts
+
+  claim if is_sound(before)
+      and before.record_of(a) is not none
+      and before.record_of(b) is not none {
+    succeeds and every id: Id<Account> {
+      accounts.record_of(id) == before.record_of(if id == a { b } else if id == b { a } else { id })
+    }
+  }
+
+  first = copy (accounts.get(a) else return)
+  second = copy (accounts.get(b) else return)
+  _ = accounts.apply([:replace(a, second), :replace(b, first)])
+}
