@@ -142,6 +142,8 @@ spec fn Draft.row_of(self, stored: ById<R>, id: Id<R>) -> Frozen<Row<R>>? {
   if @edits.get(id) is some(change) { change.after } else { stored.row_of(id) }
 }
 
+spec fn Draft.record_of(self, stored: ById<R>, id: Id<R>) -> R? { @row_of(stored, id)?.record }
+
 // Whether each edit starts from the row that's stored now, and no id in use could be given out
 // again.
 spec fn Draft.starts_from(self, stored: ById<R>) -> Bool {
@@ -150,20 +152,50 @@ spec fn Draft.starts_from(self, stored: ById<R>) -> Bool {
   }
 }
 
-// Whether committing a draft would leave two records that some index forbids.
-spec fn Collection.would_clash(self, draft: Draft<R>) -> Bool {
+// Returns the first index that would have two records that it forbids. `record_at` gives the
+// record that each id would have.
+spec fn Collection.first_clashing_index(self, record_at: fn(Id<R>) -> R?) -> Text? {
   for part in I {
     if any a: Id<R>, b: Id<R> {
       a != b
-        and draft.row_of(@by_id, a) is some(first)
-        and draft.row_of(@by_id, b) is some(second)
-        and @by[part].forbids(first.record, second.record)
+        and record_at(a) is some(first)
+        and record_at(b) is some(second)
+        and @by[part].forbids(first, second)
     } {
-      return true
+      return if I.facts.is_tuple { "{part.index}" } else { "{part.name}" }
+    }
+  }
+
+  none
+}
+
+// Whether the index that has this name rules out having both of these records.
+spec fn Collection.forbids_in(self, index: Text, a: R, b: R) -> Bool {
+  for part in I {
+    if index == (if I.facts.is_tuple { "{part.index}" } else { "{part.name}" }) {
+      return @by[part].forbids(a, b)
     }
   }
 
   false
+}
+
+// Whether a claimant is the record that would have this id. It hides an id that's not in use yet.
+spec fn Collection.is_claimant(self, claimant: Claimant<R>, id: Id<R>, record: R?) -> Bool {
+  identical(record, some(claimant.record))
+    and if id < @next_id { claimant.id == id } else { claimant.id is none }
+}
+
+// Whether a conflict names the first index with a clash, and two different records that clash in
+// it.
+spec fn Collection.is_real(self, conflict: Conflict<R>, record_at: fn(Id<R>) -> R?) -> Bool {
+  @first_clashing_index(record_at) == conflict.index
+    and @forbids_in(conflict.index, conflict.first.record, conflict.second.record)
+    and any a: Id<R>, b: Id<R> {
+      a != b
+        and @is_claimant(conflict.first, a, record_at(a))
+        and @is_claimant(conflict.second, b, record_at(b))
+    }
 }
 
 // Returns the record that has this id, found by a scan.
@@ -226,16 +258,16 @@ pub spec fn Collection.misses_first(self, changes: [Change<R>], id: Id<R>) -> Bo
 
 // Whether a batch's end result has two records that some index forbids.
 pub spec fn Collection.clashes_after(self, changes: [Change<R>]) -> Bool {
-  for part in I {
-    if any a: Id<R>, b: Id<R> {
-      a != b
-        and @record_after(changes, a) is some(first)
-        and @record_after(changes, b) is some(second)
-        and @by[part].forbids(first, second)
-    } {
-      return true
-    }
-  }
+  @first_clashing_index(id => @record_after(changes, id)) is not none
+}
 
-  false
+pub spec fn Collection.is_real_after(self, changes: [Change<R>], conflict: Conflict<R>) -> Bool {
+  @is_real(conflict, id => @record_after(changes, id))
+}
+
+// Whether a draft has the same end result as these changes.
+spec fn Collection.is_draft_of(self, draft: Draft<R>, changes: [Change<R>]) -> Bool {
+  every id: Id<R> {
+    identical(draft.record_of(@by_id, id), @record_after(changes, id))
+  }
 }

@@ -74,6 +74,7 @@ pub Unique<R, K> is RecordIndex<R> {
         and every id, change in edits { change.is_for(id) } {
       if result is some((first, second)) {
         @would_share_key(edits, first.id, second.id)
+          and edits.has(second.id)
           and identical(some(first), @entry_after(edits, first.id)?.row)
           and identical(some(second), @entry_after(edits, second.id)?.row)
       } else {

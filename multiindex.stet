@@ -88,8 +88,19 @@ pub fn Collection.insert(edit self, take record: R) -> Id<R> fails Conflict<R> {
     (old self).record_of(result) is none and @differs_only_at(old self, result, old record)
   }
 
+  claim if (old self).is_valid() {
+    if (old self).clashes_after([:insert(old record)]) {
+      fails conflict and (old self).is_real_after([:insert(old record)], conflict)
+    } else {
+      succeeds
+    }
+  }
+
+  claim if (old self).is_valid() and fails conflict { conflict.second.id is none }
+
   var draft = @draft()
   id = draft.insert(record)
+  prove if @is_valid() { @is_draft_of(draft, [:insert(old record)]) }
   @commit(draft)
   id
 }
@@ -97,9 +108,19 @@ pub fn Collection.insert(edit self, take record: R) -> Id<R> fails Conflict<R> {
 // Puts a new record in place of an old one, under the same id.
 pub fn Collection.replace(edit self, id: Id<R>, take record: R) fails Conflict<R> | Missing<R> {
   claim if (old self).is_valid() and succeeds { @differs_only_at(old self, id, old record) }
+  claim if (old self).is_valid() {
+    if (old self).record_of(id) is none {
+      fails Missing(missing) and missing.id == id
+    } else if (old self).clashes_after([:replace(id, old record)]) {
+      fails Conflict(conflict) and (old self).is_real_after([:replace(id, old record)], conflict)
+    } else {
+      succeeds
+    }
+  }
 
   var draft = @draft()
   draft.rewrite(id, Frozen.of(Row { id, record }), @by_id)
+  prove if @is_valid() { @is_draft_of(draft, [:replace(id, old record)]) }
   @commit(draft)
 }
 
@@ -146,7 +167,11 @@ pub fn Collection.apply(edit self, take changes: List<Change<R>>) -> List<Id<R>>
 
   claim if before.is_valid() {
     if before.finds_all(batch) {
-      if before.clashes_after(batch) { fails Conflict { .. } } else { succeeds }
+      if before.clashes_after(batch) {
+        fails Conflict(conflict) and before.is_real_after(batch, conflict)
+      } else {
+        succeeds
+      }
     } else {
       fails Missing(missing) and before.misses_first(batch, missing.id)
     }
@@ -167,12 +192,7 @@ pub fn Collection.apply(edit self, take changes: List<Change<R>>) -> List<Id<R>>
     invariant Int(draft.next_id) == Int(@next_id) + inserted.size
     invariant every at, id in inserted { Int(id) == Int(@next_id) + at }
     invariant if @is_valid() { draft.starts_from(@by_id) and draft.next_id >= @next_id }
-    invariant if @is_valid() {
-      every id: Id<R> {
-        identical(draft.row_of(@by_id, id)?.record, @record_after(batch[..done], id))
-      }
-    }
-
+    invariant if @is_valid() { @is_draft_of(draft, batch[..done]) }
     invariant if @is_valid() { @finds_all(batch[..done]) }
     invariant every id, _ in draft.edits {
       if @is_valid() and id < @next_id {
@@ -208,13 +228,20 @@ fn Collection.commit(edit self, draft: Draft<R>) fails Conflict<R> {
 
   claim if fails { identical(self, old self) } else { @next_id == draft.next_id }
   claim @has_indexes_like(old @by)
-  claim if is_ready { fails == (old self).would_clash(draft) }
+  claim if is_ready {
+    if fails conflict {
+      (old self).is_real(conflict, id => draft.record_of(old @by_id, id))
+    } else {
+      (old self).first_clashing_index(id => draft.record_of(old @by_id, id)) is none
+    }
+  }
+
   claim if is_ready and succeeds { @is_valid() }
   claim if is_ready and succeeds {
     every id: Id<R> { identical(@by_id.row_of(id), draft.row_of(old @by_id, id)) }
   }
 
-  @check(draft.edits)
+  @check(draft)
   @by_id.make_edits(draft.edits, row => row.id)
   prove if is_ready { leads_to(old @by_id, draft.edits, @by_id) }
   for part in I { @by[part].make_edits(draft.edits) }
@@ -222,9 +249,18 @@ fn Collection.commit(edit self, draft: Draft<R>) fails Conflict<R> {
 }
 
 // Every index is asked before any is changed, so a refusal has nothing to undo.
-fn Collection.check(self, edits: Edits<R>) fails Conflict<R> {
+fn Collection.check(self, draft: Draft<R>) fails Conflict<R> {
+  claim if @is_valid() and draft.starts_from(@by_id) {
+    if fails conflict {
+      @is_real(conflict, id => draft.record_of(@by_id, id))
+        and every id: Id<R> { conflict.second.id != id or draft.edits.has(id) }
+    } else {
+      @first_clashing_index(id => draft.record_of(@by_id, id)) is none
+    }
+  }
+
   for part in I {
-    if @by[part].find_clash(edits) is some((first, second)) {
+    if @by[part].find_clash(draft.edits) is some((first, second)) {
       index = if I.facts.is_tuple { "{part.index}" } else { "{part.name}" }
       fail Conflict { index, first: @claimant(first.value), second: @claimant(second.value) }
     }

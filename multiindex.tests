@@ -37,7 +37,7 @@ fn check_party_of(people: Int) {
   parties = Collection<Int, ByShare>.new(ByShare { share: Grouped.new(share_of, ascending) })
   var draft = parties.draft()
   _ = draft.insert(people)
-  parties.check(draft.edits)
+  parties.check(draft)
 }
 
 test "a key function that panics does so in the check, before any index is changed" {

@@ -1,7 +1,7 @@
 // The package's rules as a user would state them, proved for a sample collection. This isn't a pub
 // module, so users can't import it.
 
-import ./multiindex { Change, Collection, Grouped, Id, Range, Row, Unique }
+import ./multiindex { Change, Collection, Conflict, Grouped, Id, Range, Row, Unique }
 import ./multiindex { ascending, descending, pairwise }
 
 pub data Account { email: Text, level: Int, team: Text, desk: Int, is_active: Bool }
@@ -49,9 +49,10 @@ pub type Call =
   | remove(Id<Account>)
   | apply(List<Change<Account>>)
 
-// The claim holds whether the call succeeds or fails.
+// The first claim holds whether the call succeeds or fails.
 pub fn make_call(edit accounts: Accounts, call: Call) {
   claim if is_sound(old accounts) { is_sound(accounts) }
+  claim if is_sound(old accounts) and fails Conflict(conflict) { names_a_clash(conflict) }
 
   match call {
     :insert(account) => _ = accounts.insert(account)
@@ -156,7 +157,25 @@ pub fn sign_up(edit accounts: Accounts, take account: Account) {
         or any id: Id<Account> { uses_desk(old accounts, id, new.team, new.desk) })
   }
 
+  claim if is_sound(old accounts) and fails conflict {
+    conflict.first.id is some(holder)
+      and (old accounts).record_of(holder) == conflict.first.record
+      and conflict.second.id is none
+      and conflict.second.record == new
+      and names_a_clash(conflict)
+  }
+
   _ = accounts.insert(account)
+}
+
+// Whether a conflict's two records share what the index that it names keeps unique.
+spec fn names_a_clash(conflict: Conflict<Account>) -> Bool {
+  (a, b) = (conflict.first.record, conflict.second.record)
+  if conflict.index == "email" {
+    a.is_active and b.is_active and a.email.lower_ascii() == b.email.lower_ascii()
+  } else {
+    conflict.index == "desk" and a.team == b.team and a.desk == b.desk
+  }
 }
 
 // Neither change would be accepted by itself.

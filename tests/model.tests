@@ -94,15 +94,36 @@ fn Model.first_index_with_clash(self) -> Str? {
   none
 }
 
-fn expect_real_conflict(conflict: Conflict<Member>, before: Model, after: Model) {
+// Returns the position of the first change that names or inserts a record, or -1 if none does.
+fn Model.first_mention(self, changes: [Change<Member>], id: Id<Member>) -> Int {
+  var inserted = @inserted
+  for at, change in changes {
+    match change {
+      :insert(_) => {
+        inserted += 1
+        if Int(id) == inserted { return at }
+      }
+      :replace(named, _) | :remove(named) => if named == id { return at }
+    }
+  }
+
+  -1
+}
+
+fn expect_real_conflict(conflict: Conflict<Member>, before: Model, changes: [Change<Member>]) {
+  after = before.after(changes)
   expect conflict.index == after.first_index_with_clash()
   claimants = after.rows.map(row => Claimant {
     id: if Int(row.id) <= before.inserted { row.id } else { none },
     record: row.record,
   })
 
+  // They're two different records, and the first was either left alone or named earlier.
   first = claimants.find(conflict.first) else panic("the first record isn't in the end result")
-  expect claimants[..first].has(conflict.second) or claimants[first + 1..].has(conflict.second)
+  second = claimants.find_last_where(claimant => claimant == conflict.second)
+    else panic("the second record isn't in the end result")
+  expect before.first_mention(changes, after.rows[first].id)
+    < before.first_mention(changes, after.rows[second].id)
   expect clash_in(conflict.index, conflict.first.record, conflict.second.record)
 }
 
@@ -169,7 +190,7 @@ fn apply_to_both(edit members: Members, edit model: Model, changes: [Change<Memb
   inserted = send(edit members, changes) catch problem {
     match problem {
       Missing(missing) => expect model.first_missing(changes) == missing.id
-      Conflict(conflict) => expect_real_conflict(conflict, model, model.after(changes))
+      Conflict(conflict) => expect_real_conflict(conflict, model, changes)
     }
 
     return false
