@@ -118,6 +118,10 @@ pub fn Collection.replace(edit self, id: Id<R>, take record: R) fails Conflict<R
     }
   }
 
+  claim if (old self).is_valid() and fails Conflict(conflict) {
+    conflict.second.id == id and identical(conflict.second.record, old record)
+  }
+
   var draft = @draft()
   draft.rewrite(id, Frozen.of(Row { id, record }), @by_id)
   prove if @is_valid() { @is_draft_of(draft, [:replace(id, old record)]) }
@@ -128,6 +132,17 @@ pub fn Collection.replace(edit self, id: Id<R>, take record: R) fails Conflict<R
 // stays as it was.
 pub fn Collection.update<R, I, E>(edit self, id: Id<R>, change: fn(edit R) fails E)
     fails Conflict<R> | Missing<R> | E {
+  // A claim can't call `change`, so proved.stet says what's stored for a closure of its own.
+  claim if (old self).is_valid() and succeeds {
+    @record_of(id) is some(record) and @differs_only_at(old self, id, record)
+  }
+
+  claim if (old self).is_valid() and fails Conflict(conflict) {
+    conflict.second.id == id
+      and (old self).is_real_after([:replace(id, conflict.second.record)], conflict)
+      and (old self).forbids_in(conflict.index, conflict.first.record, conflict.second.record)
+  }
+
   var record = copy (@get(id) else fail Missing { id })
   change(edit record)
   @replace(id, record)

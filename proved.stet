@@ -1,7 +1,7 @@
 // The package's rules as a user would state them, proved for a sample collection. This isn't a pub
 // module, so users can't import it.
 
-import ./multiindex { Change, Collection, Conflict, Grouped, Id, Range, Row, Unique }
+import ./multiindex { Change, Collection, Conflict, Grouped, Id, Missing, Range, Row, Unique }
 import ./multiindex { ascending, descending, pairwise }
 
 pub data Account { email: Text, level: Int, team: Text, desk: Int, is_active: Bool }
@@ -193,4 +193,51 @@ pub fn swap_accounts(edit accounts: Accounts, a: Id<Account>, b: Id<Account>) {
   first = copy (accounts.get(a) else return)
   second = copy (accounts.get(b) else return)
   _ = accounts.apply([:replace(a, second), :replace(b, first)])
+}
+
+pub data NoSuchDesk {}
+
+// The closure edits the record before it finds out whether it has to fail.
+pub fn move_desk(edit accounts: Accounts, id: Id<Account>, desk: Int) {
+  spec before = old accounts
+
+  claim if fails { identical(accounts, before) }
+  claim if is_sound(before) and before.record_of(id) is none {
+    fails Missing(missing) and missing.id == id
+  }
+
+  claim if is_sound(before) and before.record_of(id) is some(account) {
+    if desk < 0 {
+      fails NoSuchDesk {}
+    } else {
+      fails
+        == any other: Id<Account> { other != id and uses_desk(before, other, account.team, desk) }
+    }
+  }
+
+  claim if is_sound(before) and fails Conflict(conflict) { names_a_clash(conflict) }
+  claim if is_sound(before) and succeeds {
+    before.record_of(id) is some(account)
+      and accounts.record_of(id) == Account { ..account, desk }
+      and every other: Id<Account> {
+        other == id or accounts.record_of(other) == before.record_of(other)
+      }
+  }
+
+  accounts.update(id, account => {
+    account.desk = desk
+    if desk < 0 { fail NoSuchDesk {} }
+  })
+
+  prove every other: Id<Account> {
+    if is_sound(before)
+        and before.record_of(id) is some(account)
+        and uses_desk(before, other, account.team, desk) {
+      other == id
+    }
+  } by {
+    if before.record_of(id) is some(account) {
+      no_desk_is_shared(accounts, id, other, account.team, desk)
+    }
+  }
 }
