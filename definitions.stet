@@ -91,6 +91,15 @@ spec fn Unique.would_share_key(self, edits: Edits<R>, a: Id<R>, b: Id<R>) -> Boo
   a != b and @sorted.share_key(@entry_after(edits, a), @entry_after(edits, b))
 }
 
+// Whether `fill_in` overwrites what the ordering compares first. Then a key that doesn't match is
+// on the same side of every key that does.
+spec fn SortedRows.is_prefix(self, fill_in: fn(K) -> K) -> Bool {
+  every a: K, b: K {
+    (not @precedes(a, fill_in(a)) or @precedes(a, fill_in(b)))
+      and (not @precedes(fill_in(a), a) or @precedes(fill_in(b), a))
+  }
+}
+
 // Whether a range includes the entry at this position in its index.
 spec fn Range.covers(self, at: Int) -> Bool { @start <= at < @end }
 

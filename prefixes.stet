@@ -46,6 +46,12 @@ type Treatment = filled | kept | unknown
 
 // Returns where the matches start and end, or none if `fill_in` turns out not to be a prefix.
 fn SortedRows.find_prefix<R, K: KeyParts>(self, fill_in: pure fn(K) -> K) -> (Size, Size)? {
+  claim if @is_valid() and @is_prefix(fill_in) {
+    result is some((start, end)) and every at, entry in @items() {
+      (start <= at < end) == @is_same_key(entry.key, fill_in(entry.key))
+    }
+  }
+
   low = @entries.partition_point(entry => @precedes(entry.key, fill_in(entry.key)))
   high = @entries.partition_point(entry => not @precedes(fill_in(entry.key), entry.key))
   if low > high { return none }
@@ -80,8 +86,13 @@ fn SortedRows.treatments<R, K: KeyParts>(
   samples: [K],
   fill_in: pure fn(K) -> K,
 ) -> List<Treatment>? {
+  claim if @has_lawful_ordering() and @is_prefix(fill_in) { result is not none }
+
   var least = fill_in(samples.first() else return []), greatest = copy least
   for sample in samples[1..] {
+    invariant any key: K { identical(least, fill_in(key)) }
+    invariant any key: K { identical(greatest, fill_in(key)) }
+
     key = fill_in(sample)
     if @precedes(key, least) { least = key } else if @precedes(greatest, key) { greatest = key }
   }

@@ -2,7 +2,7 @@
 // module, so users can't import it.
 
 import ./multiindex { Change, Collection, Conflict, Grouped, Id, Missing, Range, Row, Unique }
-import ./multiindex { ascending, descending, pairwise }
+import ./multiindex { ascending, descending, is_in_order, pairwise }
 
 pub data Account { email: Text, level: Int, team: Text, desk: Int, is_active: Bool }
 
@@ -135,6 +135,46 @@ pub fn between_levels(accounts: Accounts, low: Int, high: Int) -> Range<Account,
   }
 
   accounts.by.level.rows().after(high).before(low)
+}
+
+pub fn in_team(accounts: Accounts, team: Text) -> Range<Account, (Text, Int)> {
+  from accounts
+
+  claim if is_sound(accounts) {
+    every id: Id<Account> {
+      result.includes(id) == (accounts.record_of(id)?.team == team)
+    }
+  }
+
+  accounts.by.desk.rows().with_prefix(key => (team, key.1))
+}
+
+// A prefix keeps its range's bounds and direction. A team's desks are descending in the index.
+pub fn desks_above(accounts: Accounts, team: Text, desk: Int) -> Range<Account, (Text, Int)> {
+  from accounts
+
+  claim if is_sound(accounts) {
+    every id: Id<Account> {
+      result.includes(id)
+        == (accounts.record_of(id) is some(account)
+          and account.team == team
+          and account.desk > desk)
+    }
+  }
+
+  accounts.by.desk.rows().before((team, desk)).reversed().with_prefix(key => (team, key.1))
+}
+
+pub proof fn desks_above_rise(accounts: Accounts, team: Text, desk: Int, earlier: Int, later: Int) {
+  require is_sound(accounts), earlier < later
+
+  spec range = desks_above(accounts, team, desk)
+
+  claim if range.get(earlier) is some(a) and range.get(later) is some(b) {
+    a.record.desk < b.record.desk
+  }
+
+  is_in_order(range, earlier, later)
 }
 
 pub fn highest(accounts: Accounts) -> read Row<Account>? {

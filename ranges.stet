@@ -75,6 +75,10 @@ pub fn Range.at_or_before(self, key: K) -> Range<R, K> {
 pub fn Range.with_prefix<R, K: KeyParts>(self, fill_in: pure fn(K) -> K) -> Range<R, K> {
   from self
 
+  claim if @rows.is_prefix(fill_in) {
+    result.is_part_of(self, key => @rows.is_same_key(key, fill_in(key)))
+  }
+
   (low, high) = @rows.find_prefix(fill_in)
     else panic("with_prefix has to fill in the parts that the index's ordering compares first")
   @within(low, high)
@@ -94,5 +98,22 @@ pub Range<R, K> is Iterator {
     row = try @first()
     if @is_reversed { @end -= 1 } else { @start += 1 }
     row
+  }
+}
+
+// A range visits its index's entries by key and then by id, or in just the opposite order.
+pub proof fn is_in_order<R: Owned, K: Owned>(range: Range<R, K>, earlier: Int, later: Int) {
+  claim if range.rows.is_valid()
+      and earlier < later
+      and range.get(earlier) is some(a)
+      and range.get(later) is some(b) {
+    range.rows.entry_of(a.id) is some(first)
+      and range.rows.entry_of(b.id) is some(second)
+      and identical((first.row.value, second.row.value), (a, b))
+      and if range.is_reversed {
+        range.rows.goes_before(second, first)
+      } else {
+        range.rows.goes_before(first, second)
+      }
   }
 }
