@@ -89,6 +89,25 @@ pub proof fn no_desk_is_shared(
   claim a == b
 }
 
+pub fn all_accounts(accounts: Accounts) -> Range<Account, Id<Account>> {
+  claim result.size() == accounts.size()
+  claim if is_sound(accounts) {
+    every id: Id<Account> { result.includes(id) == (accounts.record_of(id) is not none) }
+  }
+
+  accounts.rows()
+}
+
+pub proof fn all_accounts_are_by_id(accounts: Accounts, earlier: Int, later: Int) {
+  require is_sound(accounts), earlier < later
+
+  spec range = all_accounts(accounts)
+
+  claim if range.get(earlier) is some(a) and range.get(later) is some(b) { a.id < b.id }
+
+  is_in_order(range, earlier, later)
+}
+
 pub fn find_by_id(accounts: Accounts, id: Id<Account>) -> read Account? {
   claim if is_sound(accounts) { result == accounts.record_of(id) }
 
@@ -123,6 +142,18 @@ pub fn at_level(accounts: Accounts, level: Int) -> Range<Account, Int> {
   }
 
   accounts.by.level.group(level)
+}
+
+pub proof fn levels_fall_and_ties_are_by_id(accounts: Accounts, earlier: Int, later: Int) {
+  require is_sound(accounts), earlier < later
+
+  spec range = accounts.by.level.rows()
+
+  claim if range.get(earlier) is some(a) and range.get(later) is some(b) {
+    a.record.level > b.record.level or (a.record.level == b.record.level and a.id < b.id)
+  }
+
+  is_in_order(range, earlier, later)
 }
 
 // The index is descending, so the higher level comes first.
@@ -186,6 +217,17 @@ pub fn highest(accounts: Accounts) -> read Row<Account>? {
   }
 
   accounts.by.level.rows().first()
+}
+
+pub fn lowest(accounts: Accounts) -> read Row<Account>? {
+  claim if is_sound(accounts) and result is some(row) { accounts.record_of(row.id) == row.record }
+  claim every id: Id<Account> {
+    if is_sound(accounts) and accounts.record_of(id) is some(account) {
+      result is some(row) and row.record.level <= account.level
+    }
+  }
+
+  accounts.by.level.rows().last()
 }
 
 pub fn sign_up(edit accounts: Accounts, take account: Account) {

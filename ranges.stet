@@ -30,9 +30,17 @@ pub fn Range.get(self, skipped: Int) -> read Row<R>? {
 }
 
 pub fn Range.first(self) -> read Row<R>? { @get(0) }
-pub fn Range.last(self) -> read Row<R>? { @get(@size() - 1) }
+
+pub fn Range.last(self) -> read Row<R>? {
+  claim identical(result, @reversed().first())
+
+  @get(@size() - 1)
+}
 
 pub fn Range.reversed(self) -> Range<R, K> {
+  claim result.size() == @size()
+  claim every at in 0..@size() { identical(result.get(at), @get(@size() - 1 - at)) }
+
   Range { rows: @rows, start: @start, end: @end, is_reversed: not @is_reversed }
 }
 
@@ -115,5 +123,15 @@ pub proof fn is_in_order<R: Owned, K: Owned>(range: Range<R, K>, earlier: Int, l
       } else {
         range.rows.goes_before(first, second)
       }
+  }
+}
+
+// The claims about lookups say what a range includes, and this ties that to what a caller can read.
+pub proof fn gets_what_it_includes<R: Owned, K: Owned>(range: Range<R, K>, id: Id<R>) {
+  claim range.includes(id) == any at in 0..range.size() { range.get(at)?.id == id }
+
+  prove every at in range.start..range.end {
+    range.get(if range.is_reversed { range.end - 1 - at } else { at - range.start })?.id
+      == range.rows.items()[at].id
   }
 }
