@@ -1,0 +1,52 @@
+#!/bin/sh
+# Checks that the compiler refuses the mistakes that would put an index out of step.
+set -u
+mkdir -p tmp
+
+# Checks a small program that has this line in its main.
+check() {
+  cat > tmp/misuse.stet <<PROGRAM
+import multiindex { Collection, Unique, ascending }
+
+data Piece { square: Int }
+data Indexes { square: Unique<Piece, Int> }
+data OtherIndexes { size: Unique<Text, Int> }
+
+fn square_of(piece: Piece) -> Int { piece.square }
+fn any_square(_piece: Piece) -> Int { Random.below(64) }
+fn any_order(_a: Int, _b: Int) -> Bool { Random.below(2) == 0 }
+fn size_of(name: Text) -> Int { name.size }
+fn indexes() -> Indexes { Indexes { square: Unique.new(square_of, ascending) } }
+
+fn main() {
+  var board = Collection<Piece, Indexes>.new(indexes())
+  _ = board.insert(Piece { square: 1 })
+  $1
+}
+PROGRAM
+  stet check tmp/misuse.stet > tmp/misuse.txt 2>&1
+}
+
+fail() {
+  echo "$1"
+  cat tmp/misuse.txt
+  exit 1
+}
+
+# Takes the code of the error, and the line that should cause it.
+expect_refusal() {
+  if check "$2" || ! grep -q "error: $1:" tmp/misuse.txt; then fail "No $1 error for: $2"; fi
+}
+
+check '_ = board.by.square.get(1)' || fail "The program without a mistake was refused."
+
+expect_refusal effect-not-allowed '_ = Indexes { square: Unique.new(any_square, ascending) }'
+expect_refusal effect-not-allowed '_ = Indexes { square: Unique.new(square_of, any_order) }'
+expect_refusal type-mismatch '_ = board.by.square.get("e4")'
+expect_refusal unmet-trait \
+  '_ = Collection<Piece, OtherIndexes>.new(OtherIndexes { size: Unique.new(size_of, ascending) })'
+expect_refusal private-field 'board.by = indexes()'
+expect_refusal immutable 'if edit board.by.square.get(1) is some(row) { row.record.square = 2 }'
+expect_refusal borrow-conflict 'for row in board.rows() { _ = board.remove(row.id) }'
+
+rm tmp/misuse.stet tmp/misuse.txt
