@@ -15,6 +15,7 @@ test "a record is found by its id until it's removed" {
   expect names.insert("skua") != tern
   expect names.get(tern) is none and names.remove(tern) is none
   expect names.replace(tern, "auk") fails Missing { .. }
+  expect "{Missing { id: tern }}" == "there is no record 2"
 }
 
 test "rows come in the order that they were inserted, or its reverse" {
@@ -144,4 +145,14 @@ test "a later part is refused even if only one row doesn't have it" {
 test "a later part is refused even if all the rows have the same first part" {
   keys = [(1, 1, 1), (1, 0, 1), (1, 1, 1), (1, 1, 0)]
   expect not expect_scan_or_refusal(keys, key => (key.0, key.1, 1))
+}
+
+data Stay { arrival: Int, departure: Int } where arrival < departure
+
+Stay is Ordered
+
+test "a key that's a record is one part, and is still checked at a few rows" {
+  stays = List.filled_by(16, number => Stay { arrival: number / 4, departure: 5 + number % 4 })
+  expect expect_scan_or_refusal(stays, stay => Stay { ..stay, arrival: 2 })
+  expect not expect_scan_or_refusal(stays, stay => Stay { ..stay, departure: 6 })
 }

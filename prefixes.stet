@@ -54,7 +54,6 @@ fn SortedRows.find_prefix<R, K: KeyParts>(self, fill_in: pure fn(K) -> K) -> (Si
 
   low = @entries.partition_point(entry => @precedes(entry.key, fill_in(entry.key)))
   high = @entries.partition_point(entry => not @precedes(fill_in(entry.key), entry.key))
-  if low > high { return none }
 
   var samples = List<K>()
   for at in [0, low - 1, low, high - 1, high, @entries.size - 1] {
