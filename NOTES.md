@@ -6,7 +6,7 @@
 - **Should `with_prefix` take the prefix itself, and not a closure?** Filling in a later part would then not compile, where now it panics, and no call would have to scan (README.md, Cost). But every caller would have to change, so the closure stays.
 
 ## Rules that must always hold
-1. A lookup by key, range or group finds exactly what a scan of all the records would, in the index's order.
+1. A lookup by key, range or group finds exactly what a scan of all the records would, in the index's order. A `with_prefix` that isn't given a prefix panics, and doesn't return other rows. README.md says which keys and orderings that's certain for.
 2. No two records ever share a key in a unique index.
 3. An edit or a batch that's refused changes nothing.
 4. A conflict is real: the two records that it names would have shared a key in the index that it names. Only a batch's end result counts, so two records can swap a key.
@@ -20,7 +20,7 @@
 - `Missing` is reported before any conflict. If several indexes have a clash, the conflict names the first that's declared.
 - A conflict's `first` is the record that already has the key, unless both were edited. Then it's the one that the batch named first.
 - A conflict's message has the ids and the index's name, but no keys or records, since those may not be fit for a log.
-- Bounds that cross give an empty range, and a bound never widens a range.
+- Bounds that cross give an empty range, and a bound or a prefix never widens a range or turns it round.
 - A new collection is empty, even if its indexes were copied from one that has records.
 - If a key function panics on a record, it does so before anything has changed.
 - The indexes may be a tuple, and a conflict then names one by its position, from "0".

@@ -81,12 +81,14 @@ A range is an iterator, in the index's order. It also has these:
 | `with_prefix(key => ("red", key.1))` | The rows whose compound key begins with "red" |
 | `reversed()` | The same rows, last first |
 
-`with_prefix` has to fill in the parts that the ordering compares first, or the matches needn't be consecutive. Any other call, such as `key => (key.0, 3)`, panics unless it happens to find just what a scan would. To find rows by a later part, give that part an index of its own. This check is complete for tuples that are compared from left to right, as `ascending`, `descending` and `pairwise` do, and a `fill_in` that overwrites whole parts with fixed values. For other keys and orderings it only tries a few rows, and can miss the mistake.
+`with_prefix` has to fill in the parts that the ordering compares first, or the matches needn't be consecutive. Any other call, such as `key => (key.0, 3)`, panics unless it happens to find just what a scan would. To find rows by a later part, give that part an index of its own.
+
+That check is complete if the key is a tuple, its parts are compared from left to right, as by `ascending`, `descending` and `pairwise`, and the closure overwrites whole parts with fixed values. Otherwise it only tries a few rows, and can miss the mistake. It makes copies of keys, so code that's generic in its key has to say `K: KeyParts`.
 
 ## Cost
 Each index is a balanced tree, and they all share one copy of each record. Editing a record takes logarithmic time for each index. So does a lookup, and each row that's read from a range.
 
-The exception is a `with_prefix` on a key of three or more parts, if a part after the first has the same value in nearly every row. It may then be unable to tell whether that part was filled in. So it tries each row that it found, or each row of the index if it was given a still later part.
+The exception is `with_prefix` on a key of three or more parts. It looks at six rows to learn which parts were filled in, and can't tell if they all agree on a later part, as they may on a flag. It may then try each row that it found, or the whole index if a part after that one was filled in. Finding pairs by their first part always takes logarithmic time.
 
 These rough times are from test/large.stet, which has three indexes and visits the records in random order.
 
@@ -98,13 +100,31 @@ These rough times are from test/large.stet, which has three indexes and visits t
 The package goes through your record of indexes with Stet's *parts*, which are still experimental.
 
 ## What's proved
-Stet proves generic code for the types that it's given. These are proved for the sample collection in proved.stet, which has a partial unique index and a grouped one, and for calls that don't panic. That file also shows how to prove them for your own types.
+Stet proves generic code for the types that it's given. These are proved for the sample collection in proved.stet, and for calls that return without a panic. The sample has a partial unique index of case-blind emails, a grouped index, and a second unique index with a compound key. That file also shows how to prove them for your own types.
 
-- After every edit, each index has exactly the records that have a key in it, in order, and no two records share a key in a unique index. A lookup by id, key, group or bound finds just what a scan would.
-- Once a batch's end result has been worked out, it's refused exactly when two records in it would clash, and otherwise it's stored. Working it out from the list of changes is only tested.
-- `insert`, `replace` and `remove` change just the one record, as asked. A batch leaves alone the records that it doesn't name, and a removed record's id never finds another.
-- An edit or a batch that fails changes nothing.
+- After every edit, each index has exactly the records that have a key in it, and no two records share a key in a unique index.
+- A lookup by id, key, group, bound or prefix finds just what a scan would. Rows come in the index's order and then by id, or the opposite once reversed. A bound or a prefix keeps its range's other bounds and its direction.
+- A batch is judged by its end result, which is what making its changes one by one would leave. It fails with `Missing` exactly when a change names a record that's not there at that point, and names the first such id. Otherwise it fails with a `Conflict` exactly when two records in the end result would clash, and otherwise it stores that result and returns the new ids. So two records can always swap.
+- `insert` and `replace` are refused on the same terms. They and `remove` change just the one record, as asked.
+- `update` changes no other record. That it stores what its closure made, and when it's refused, are proved for one closure, which moves a desk and may fail.
+- A `Conflict` names the first index that has a clash, and two different records that clash in it, as the edit would have left them. After an edit of one record, that record is `second`.
+- An edit or a batch that fails changes nothing, and a removed record's id never finds another.
 - Every tree stays balanced, so its depth is at most 2.41 × log₂(size + 1).
 
+The depth, and that a loop visits just the rows that a range includes, are proved for records that are plain integers, since that code never looks at a record.
+
+## What's checked at run time
+An ordering that says a key comes before itself panics, and so does a `with_prefix` that's seen not to be a prefix. Nothing checks that your ordering is consistent in other ways.
+
 ## What's only tested
-tests/model.tests compares random edits and batches with a list that's scanned. That and the example tests cover the end result of a batch or an `update`, when `Missing` is reported, what a `Conflict` holds, `with_prefix`, `reversed`, `last`, `size`, the collection's own `rows`, and compound keys. Running time is only measured.
+| What | Where |
+|-|-|
+| Edits and lookups take logarithmic time. Their work is counted at 128 records and at 16,384, and may grow 2.5 times | test/work.py |
+| Calls don't panic, and the rules hold for other records, keys and orderings | tests/model.tests, tests/narrowing.tests, and with thousands of records tests/crowd.tests, which each compare with a list |
+| Which of a batch's two records comes first in a `Conflict` | tests/model.tests |
+| A `with_prefix` on later parts panics or gives a scan's rows | multiindex.tests |
+| A key function that panics does so before anything has changed | multiindex.tests |
+| Ids start at 1, a collection made from used indexes is empty, and the wording of messages | The example tests |
+| The compiler refuses a key function that uses a port, a key of the wrong type, and an edit that bypasses the indexes | test/misuse.sh |
+
+`stet test --scripts` runs them all. test/work.py needs Python 3.

@@ -297,7 +297,12 @@ pub fn move_desk(edit accounts: Accounts, id: Id<Account>, desk: Int) {
     }
   }
 
-  claim if is_sound(before) and fails Conflict(conflict) { names_a_clash(conflict) }
+  claim if is_sound(before) and fails Conflict(conflict) {
+    before.record_of(id) is some(account)
+      and conflict.second.record == Account { ..account, desk }
+      and names_a_clash(conflict)
+  }
+
   claim if is_sound(before) and succeeds {
     before.record_of(id) is some(account)
       and accounts.record_of(id) == Account { ..account, desk }

@@ -5,8 +5,8 @@ part of multiindex
 // Consecutive rows of an index, to loop over or to narrow. Rows with the same key come in the order
 // of their ids. A range borrows its collection, which can't be edited while the range is in use.
 //
-// Each method takes at most logarithmic time. "Before" and "after" go by the index's ordering, even
-// in a range that's reversed.
+// Each method takes at most logarithmic time, except when `with_prefix` has to check its rows.
+// "Before" and "after" go by the index's ordering, even in a range that's reversed.
 pub type Range<R: Owned, K: Owned> {
   rows: read SortedRows<R, K>,
   start: Size,
