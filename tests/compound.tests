@@ -91,3 +91,23 @@ test "a later part is a prefix if the ordering compares it first" {
   for row in source.rows() { _ = players.insert(row.record) }
   expect names(players.by.shirt.rows().with_prefix(key => (key.0, 9))) == "ba"
 }
+
+data Shift { worker: Int, day: Int }
+
+Shift is Ordered
+
+data ByShift { shift: Unique<Shift, Shift> }
+
+fn itself(shift: Shift) -> Shift { shift }
+
+test "filling in a record's later field panics, even if only one row doesn't have it" {
+  sim.allow_panics(1)
+  expect tasks.isolated(() => {
+    var shifts = Collection<Shift, ByShift>.new(ByShift { shift: Unique.new(itself, ascending) })
+    for worker in 0..40 {
+      _ = shifts.insert(Shift { worker, day: if worker == 7 { 4 } else { 3 } })
+    }
+
+    shifts.by.shift.rows().with_prefix(shift => Shift { ..shift, day: 3 }).size()
+  }) fails tasks.StopReport { .. }
+}
