@@ -91,19 +91,76 @@ test "on every small index of pairs, a later part gives a scan's rows or is refu
 type Digit = Int where 0 <= it < 3
 type Digits = (Digit, Digit, Digit, Digit)
 
-// Tries each of the 16 choices of parts to fill in, and expects a true prefix to be accepted.
-fn try_every_choice(keys: [Digits], wanted: Digits) {
-  nested = keys.map(key => ((key.0, key.1), (key.2, key.3)))
+// The ways that a key can hold four digits. Each of them sorts by the digits from left to right.
+type Shape = flat | nested | record | record_in_tuple | refined | checked | hidden | array | number
+
+data Fields { a: Digit, b: Digit, c: Digit, d: Digit }
+data Inner { b: Digit, c: Digit }
+type Refined = (Digit, Digit, Digit, Digit) where it.0 + it.3 < 5
+
+// A key that's mixed from two of these may break the rule.
+data Checked { digits: Digits, total: Int } where total == digits.0 + digits.1 + digits.2 + digits.3
+
+// Its field is private, so a trait can't reach it.
+type Hidden { digits: Digits }
+
+Fields is Ordered
+Inner is Ordered
+Checked is Ordered
+Hidden is Ordered
+
+fn try_every_choice(shape: Shape, keys: [Digits], wanted: Digits) {
+  match shape {
+    :flat => try_as<Digits>(keys, wanted, key => key, key => key)
+    :nested =>
+      try_as(keys, wanted, ((a, b, c, d)) => ((a, b), (c, d)), (((a, b), (c, d))) => (a, b, c, d))
+    :record => try_as(
+      keys,
+      wanted,
+      ((a, b, c, d)) => Fields { a, b, c, d },
+      key => (key.a, key.b, key.c, key.d),
+    )
+    :record_in_tuple => try_as(
+      keys,
+      wanted,
+      ((a, b, c, d)) => (a, Inner { b, c }, d),
+      ((a, inner, d)) => (a, inner.b, inner.c, d),
+    )
+    :refined => try_as<Refined>(keys, wanted, key => key, key => key)
+    :checked => try_as(
+      keys,
+      wanted,
+      digits => Checked { digits, total: digits.0 + digits.1 + digits.2 + digits.3 },
+      key => key.digits,
+    )
+    :hidden => try_as(keys, wanted, digits => Hidden { digits }, key => key.digits)
+    :array => try_as<[Digit; 4]>(
+      keys,
+      wanted,
+      ((a, b, c, d)) => [a, b, c, d],
+      key => (key[0], key[1], key[2], key[3]),
+    )
+    :number => try_as<Int>(
+      keys,
+      wanted,
+      ((a, b, c, d)) => a * 27 + b * 9 + c * 3 + d,
+      key => (key / 27, key / 9 % 3, key / 3 % 3, key % 3),
+    )
+  }
+}
+
+// Tries each of the 16 choices of digits to fill in, and expects a true prefix to be accepted.
+fn try_as<K: KeyParts + Ordered + Key>(
+  keys: [Digits],
+  wanted: Digits,
+  pack: pure fn(Digits) -> K,
+  unpack: pure fn(K) -> Digits,
+) {
+  packed = keys.map(pack)
   for choice in 0..16 {
     is_prefix = [0b0000, 0b1000, 0b1100, 0b1110, 0b1111].has(choice)
-    expect expect_scan_or_refusal(keys, key => filled(key, wanted, choice)) or not is_prefix
-
-    is_accepted = expect_scan_or_refusal(nested, (((a, b), (c, d))) => {
-      key = filled((a, b, c, d), wanted, choice)
-      ((key.0, key.1), (key.2, key.3))
-    })
-
-    expect is_accepted or not is_prefix
+    expect expect_scan_or_refusal(packed, key => pack(filled(unpack(key), wanted, choice)))
+      or not is_prefix
   }
 }
 
@@ -117,7 +174,7 @@ fn filled(key: Digits, wanted: Digits, choice: Int) -> Digits {
 }
 
 test "any choice of parts gives a scan's rows or is refused" (keys: List<Digits>, wanted: Digits) {
-  try_every_choice(keys, wanted)
+  for shape in Shape.all { try_every_choice(shape, keys, wanted) }
 }
 
 fn mostly_one(edit rng: random.Rng, rarity: Int) -> Digit {
@@ -133,7 +190,7 @@ test "so does any choice among keys that are mostly alike" (seed: u64) {
     (digits[0], digits[1], digits[2], digits[3])
   })
 
-  try_every_choice(keys, (1, 1, 1, 1))
+  for shape in Shape.all { try_every_choice(shape, keys, (1, 1, 1, 1)) }
 }
 
 test "a later part is refused even if only one row doesn't have it" {
