@@ -83,12 +83,20 @@ A range is an iterator, in the index's order. It also has these:
 
 `with_prefix` has to fill in the parts that the ordering compares first, or the matches needn't be consecutive. Any other call, such as `key => (key.0, 3)`, panics unless it happens to find just what a scan would. To find rows by a later part, give that part an index of its own.
 
-That check is complete if the key is a tuple, its parts are compared from left to right, as by `ascending`, `descending` and `pairwise`, and the closure overwrites whole parts with fixed values. Otherwise it only tries a few rows, and can miss the mistake. It makes copies of keys, so code that's generic in its key has to say `K: KeyParts`.
+A key's parts are the fields of a tuple or a `data` record, going into nested ones and through refined types. Anything else, such as a text, an array or a record with private fields, is one part.
+
+That check is complete if the key is all one part. It's also complete if the parts are compared from left to right, as by `ascending`, `descending` and `pairwise`, and the closure overwrites whole parts with fixed values. Otherwise it only tries a few rows, and can miss the mistake. It makes copies of keys, so code that's generic in its key has to say `K: KeyParts`.
 
 ## Cost
 Each index is a balanced tree, and they all share one copy of each record. Editing a record takes logarithmic time for each index. So does a lookup, and each row that's read from a range.
 
-The exception is `with_prefix` on a key of three or more parts. It looks at six rows to learn which parts were filled in, and can't tell if they all agree on a later part, as they may on a flag. It may then try each row that it found, or the whole index if a part after that one was filled in. Finding pairs by their first part always takes logarithmic time.
+The exception is `with_prefix`. It looks at six rows to learn which parts were filled in, and tries rows one by one where those can't tell it:
+
+- If the key is all one part, it tries the whole index. To find texts by how they begin, use two bounds.
+- If the key has three or more parts, the six may agree on a later one, such as a flag. It may then try each row that it found, or the whole index if a part after that one was filled in.
+- If it fills in a part but not an earlier one, and the key's `where` keeps the two from being mixed, it tries the whole index.
+
+Finding keys of two parts by their first always takes logarithmic time.
 
 These rough times are from test/large.stet, which has three indexes and visits the records in random order.
 
@@ -122,7 +130,7 @@ An ordering that says a key comes before itself panics, and so does a `with_pref
 | Edits and lookups take logarithmic time. Their work is counted at 128 records and at 16,384, and may grow 2.5 times | test/work.py |
 | Calls don't panic, and the rules hold for other records, keys and orderings | tests/model.tests, tests/narrowing.tests, and with thousands of records tests/crowd.tests, which each compare with a list |
 | Which of a batch's two records comes first in a `Conflict` | tests/model.tests |
-| A `with_prefix` on later parts panics or gives a scan's rows | multiindex.tests |
+| A `with_prefix` on later parts panics or gives a scan's rows, for tuples, records and keys of one part | multiindex.tests |
 | A key function that panics does so before anything has changed | multiindex.tests |
 | Ids start at 1, a collection made from used indexes is empty, and the wording of messages | The example tests |
 | The compiler refuses a key function that uses a port, a key of the wrong type, and an edit that bypasses the indexes | test/misuse.sh |

@@ -208,8 +208,27 @@ data Stay { arrival: Int, departure: Int } where arrival < departure
 
 Stay is Ordered
 
-test "a key that's a record is one part, and is still checked at a few rows" {
+test "a record that has a rule is found by its first field, and refused by a later one" {
   stays = List.filled_by(16, number => Stay { arrival: number / 4, departure: 5 + number % 4 })
   expect expect_scan_or_refusal(stays, stay => Stay { ..stay, arrival: 2 })
   expect not expect_scan_or_refusal(stays, stay => Stay { ..stay, departure: 6 })
+}
+
+// A stay can't take a field from just any other, so some of the keys that are tried can't be made.
+test "on every small index of stays, a field gives a scan's rows or is refused" {
+  var stays = List<Stay>()
+  for departure in 1..=5 {
+    for arrival in 0..min(departure, 3) { stays.push(Stay { arrival, departure }) }
+  }
+
+  departure = each(3..=5)
+  for chosen in 0..1 << 12 {
+    var keys = List<Stay>()
+    for bit in 0..12 {
+      if (chosen >> bit) % 2 == 1 { keys.push(stays[bit]) }
+    }
+
+    _ = expect_scan_or_refusal(keys, stay => Stay { ..stay, departure })
+    expect expect_scan_or_refusal(keys, stay => Stay { ..stay, arrival: 0 })
+  }
 }

@@ -6,43 +6,63 @@
 
 part of multiindex
 
-// Lets `with_prefix` reach a key's parts. Every type that can be copied meets this by itself. A
-// tuple's parts are numbered from 0, going into nested tuples, and any other type is one part.
-pub trait KeyParts: Owned + Copy edits {
+// Lets `with_prefix` reach a key's parts. Every type that can be copied meets this by itself. The
+// parts of a tuple or a `data` record are numbered from 0, going into nested ones. A refined or
+// distinct type has the parts of the one beneath it, and any other type is one part.
+pub trait KeyParts: Owned + Copy reads, builds {
   internal part_count() -> Int uses nothing
 
-  // Returns a copy that has one of its parts from another key.
-  internal with_part_of(self, other: Self, number: Int) -> Self uses nothing
+  // Returns a copy that has one of its parts from another key, or none if that would break a rule
+  // of its type.
+  internal with_part_of(self, other: Self, number: Int) -> Self? uses nothing
 }
 
-every tuple type is KeyParts {
+every record of KeyParts is KeyParts {
   fn part_count() -> Int {
     var count = 0
     for _part<F> in Self { count += F.part_count() }
     count
   }
 
-  fn with_part_of(self, other: Self, number: Int) -> Self {
-    var mixed = copy self, start = 0
-    for part<F> in Self {
-      if start <= number < start + F.part_count() {
-        mixed[part] = self[part].with_part_of(other[part], number - start)
+  fn with_part_of(self, other: Self, number: Int) -> Self? {
+    var end = 0
+    Self {
+      for part<F> => {
+        start = end
+        end += F.part_count()
+        if start <= number < end {
+          try self[part].with_part_of(other[part], number - start)
+        } else {
+          self[part]
+        }
       }
-
-      start += F.part_count()
+    } catch _ {
+      none
     }
+  }
+}
 
-    mixed
+every wrapper of KeyParts is KeyParts {
+  fn part_count() -> Int {
+    var count = 0
+    for _part<F> in Self { count += F.part_count() }
+    count
+  }
+
+  fn with_part_of(self, other: Self, number: Int) -> Self? {
+    Self { for part => try self[part].with_part_of(other[part], number) } catch _ { none }
   }
 }
 
 every other type is KeyParts {
   fn part_count() -> Int { 1 }
-  fn with_part_of(self, other: Self, _number: Int) -> Self { other }
+  fn with_part_of(self, other: Self, _number: Int) -> Self? { other }
 }
 
-// What `fill_in` does to a part. That's unknown if only one value of the part was there to try.
-type Treatment = filled | kept | unknown
+// What `fill_in` does to a part. That's unknown if only one value of the part was there to try. A
+// part is suspect if it's filled in after one that's kept, and the key's type doesn't allow the
+// keys that would show which of them is compared first.
+type Treatment = filled | kept | unknown | suspect
 
 // Returns where the matches start and end, or none if `fill_in` turns out not to be a prefix.
 fn SortedRows.find_prefix<R, K: KeyParts>(self, fill_in: pure fn(K) -> K) -> (Size, Size)? {
@@ -100,19 +120,34 @@ fn SortedRows.treatments<R, K: KeyParts>(
 
   var treatments = List<Treatment>()
   for number in 0..K.part_count() {
-    other = samples.first_where(
-      key => not @is_same_key(least, least.with_part_of(key, number))
-    ) else {
+    other = samples.first_where(key => @differ_in(number, least, key)) else {
       treatments.push(:unknown)
       continue
     }
 
-    changed = [least.with_part_of(other, number), greatest.with_part_of(other, number)]
-    if changed.any(key => @is_stray(key, least, greatest, fill_in)) { return none }
-    treatments.push(if @matches(changed[0], fill_in) { :kept } else { :filled })
+    low = least.with_part_of(other, number)
+    high = greatest.with_part_of(other, number)
+    if [low, high].any(mixed => mixed is some(key) and @is_stray(key, least, greatest, fill_in)) {
+      return none
+    }
+
+    treatments.push(
+      if samples.any(key => @differ_in(number, least, fill_in(key))) {
+        :kept
+      } else if (low is none or high is none) and treatments.has(:kept) {
+        :suspect
+      } else {
+        :filled
+      }
+    )
   }
 
   treatments
+}
+
+// If one key can't take the other's part, that part can't be what it has already.
+fn SortedRows.differ_in<R, K: KeyParts>(self, number: Int, a: K, b: K) -> Bool {
+  not @is_same_key(a, a.with_part_of(b, number) else return true)
 }
 
 fn SortedRows.is_stray(self, key: K, least: K, greatest: K, fill_in: pure fn(K) -> K) -> Bool {
@@ -125,6 +160,9 @@ type Doubt = nothing | rows_found | all_rows
 // This takes the ordering to compare the parts from left to right. So the samples include the
 // lowest and highest value of the first part, and if they agree on it then every row does.
 fn doubt_after(treatments: [Treatment]) -> Doubt {
+  // If a key is all one part, the samples can't show which pieces of it are filled in.
+  if treatments.size == 1 or treatments.has(:suspect) { return :all_rows }
+
   first_known = treatments.find_where(treatment => treatment is not :unknown) else return :nothing
   for at in first_known + 1..treatments.size {
     if treatments[at] is not :unknown { continue }

@@ -7,11 +7,20 @@ import random
 
 data Ticket { seat: Int, is_used: Bool = false }
 
+// Its rule stops `with_prefix` from mixing the fields of two keys.
+data Span { first: Int, last: Int } where first < last
+data Spot { aisle: Int, seats: Span }
+
+Span is Ordered
+Spot is Ordered
+
 data Indexes {
   seat: Unique<Ticket, Int>,
   is_used: Grouped<Ticket, Bool>,           // One group has every record.
   aisle: Unique<Ticket, (Int, Int)>,        // Each prefix has half of them.
   place: Unique<Ticket, (Bool, Int, Int)>,  // Every key has the same first part.
+  spot: Unique<Ticket, Spot>,               // Its key is a record.
+  span: Unique<Ticket, Span>,               // So is this, and it has a rule.
   unused_seat: Grouped<Ticket, Int>,        // It's partial, and each group has one record.
 }
 
@@ -21,6 +30,8 @@ fn seat_of(ticket: Ticket) -> Int { ticket.seat }
 fn is_used(ticket: Ticket) -> Bool { ticket.is_used }
 fn aisle_and_seat(ticket: Ticket) -> (Int, Int) { (ticket.seat % 2, ticket.seat) }
 fn place_of(ticket: Ticket) -> (Bool, Int, Int) { (ticket.is_used, ticket.seat % 2, ticket.seat) }
+fn span_of(ticket: Ticket) -> Span { Span { first: ticket.seat, last: ticket.seat + 1 } }
+fn spot_of(ticket: Ticket) -> Spot { Spot { aisle: ticket.seat % 2, seats: span_of(ticket) } }
 
 fn unused_seat(ticket: Ticket) -> Int? {
   if ticket.is_used { none } else { ticket.seat }
@@ -43,6 +54,8 @@ fn sold(size: Size, arrival: Arrival) -> Tickets {
     is_used: Grouped.new(is_used, ascending),
     aisle: Unique.new(aisle_and_seat, pairwise(_, _, ascending, descending)),
     place: Unique.new(place_of, ascending),
+    spot: Unique.new(spot_of, ascending),
+    span: Unique.new(span_of, ascending),
     unused_seat: Grouped.partial(unused_seat, descending),
   })
 
@@ -72,6 +85,7 @@ type Call =
   | prefix
   | long_prefix
   | shared_prefix
+  | record_prefix
   | first_rows
 
 // Makes a call about the first, the middle and the last record.
@@ -123,6 +137,11 @@ fn make_about(edit tickets: Tickets, call: Call, id: Id<Ticket>, free_seat: Int)
     }
     :shared_prefix => {
       expect tickets.by.place.rows().with_prefix(key => (false, key.1, key.2)).size() == size
+    }
+    :record_prefix => {
+      aisle = tickets.by.spot.rows().with_prefix(spot => Spot { ..spot, aisle: ticket.seat % 2 })
+      expect aisle.size() == size / 2
+      expect tickets.by.span.rows().with_prefix(span => Span { ..span, first: 0 }).size() == 1
     }
     :first_rows => {
       var rows = tickets.by.seat.rows().reversed()
