@@ -3,7 +3,10 @@
 ## Open questions
 - **What identifies a record?** SPEC.md names no primary key, so the collection gives each record an id. Records can't be loaded under ids of the user's choosing. A key that has to outlive the collection goes in the record, under a unique index.
 - **Should a conflict list every clash?** It names one index and two records. An edit with several clashes shows the next one once the first is mended.
-- **Should `with_prefix` take the prefix itself, and not a closure?** Filling in a later part would then not compile, where now it panics, and no call would have to scan (README.md, Cost). But every caller would have to change, so the closure stays.
+- **Should `with_prefix` change, so that it's always right and always fast?** It sees only a closure and an ordering, and has to learn what they do from a few rows. So it can still give wrong rows, against SPEC.md, for a closure that isn't a prefix, if your own ordering doesn't compare the parts from left to right, or the closure changes a piece of one part of several. Some valid calls have to scan (README.md, Cost). There are two ways out:
+  - Check every row on every call. No caller changes, but a call takes about 20 ms at 200,000 rows, where most now take under 1 µs.
+  - Have a compound index declare an ordering for each part, and have `with_prefix` take the prefix itself. The mistake then wouldn't compile and nothing would scan, but every caller would have to change. Taking the prefix itself isn't enough alone, since the ordering may compare another part first.
+- **Should an id be tied to its collection?** One from another collection of the same record type is taken for this one's, so `remove` would remove an unrelated record. Each collection could be given a tag for its ids to carry, but `Collection.new` would need a port or an argument to get one.
 
 ## Rules that must always hold
 1. A lookup by key, range or group finds exactly what a scan of all the records would, in the index's order. A `with_prefix` that isn't given a prefix panics, and doesn't return other rows. README.md says which keys and orderings that's certain for.

@@ -49,7 +49,7 @@ demo/main.stet is a longer program, with case-blind emails and a compound index.
 
 Key functions and orderings are named functions, which the index stores. The compiler keeps them from using ports, so they always give the same answer for the same record. It also rejects a key of the wrong type, and an index of another record type.
 
-An ordering is `ascending`, `descending`, `pairwise(_, _, first, second)` for a pair, or your own `fn(K, K) -> Bool`. Yours has to act as `<` does, as for a sort, and must not panic. Two keys count as the same if neither comes before the other. One that says a key comes before itself panics at the first insert, but other faults, such as comparing floats that may be NaN, can give wrong answers.
+An ordering is `ascending`, `descending`, `pairwise(_, _, first, second)` for a pair, or your own `fn(K, K) -> Bool`. Yours has to act as `<` does, as for a sort, and must not panic on any key that its type allows. `with_prefix` gives it keys that are mixed from several rows' parts, so if one part depends on another, say so in a `where` on the key's type. Two keys count as the same if neither comes before the other. One that says a key comes before itself panics at the first insert, but other faults, such as comparing floats that may be NaN, can give wrong answers.
 
 ## Edits
 | Call | What it does |
@@ -61,6 +61,8 @@ An ordering is `ascending`, `descending`, `pairwise(_, _, first, second)` for a 
 | `apply(changes)` | Makes a list of `:insert(record)`, `:replace(id, record)` and `:remove(id)` together, and returns the new ids. |
 
 A clash fails with `Conflict { index, first, second }`. `first` and `second` each have a `record` as the edit would have left it, and its `id`, which is none for a new one. Naming a record that isn't there fails with `Missing { id }`, except in `remove`.
+
+Each collection numbers its own ids. Nothing notices one from another collection of the same record type, which finds or edits whichever record has that number.
 
 ## Lookups
 A row has an `id` and a `record`. Lookups borrow rows, and copy none.
@@ -85,7 +87,7 @@ A range is an iterator, in the index's order. It also has these:
 
 A key's parts are the fields of a tuple or a `data` record, going into nested ones and through refined types. Anything else, such as a text, an array or a record with private fields, is one part.
 
-That check is complete if the key is all one part. It's also complete if the parts are compared from left to right, as by `ascending`, `descending` and `pairwise`, and the closure overwrites whole parts with fixed values. Otherwise it only tries a few rows, and can miss the mistake. It makes copies of keys, so code that's generic in its key has to say `K: KeyParts`.
+That check is complete if the key is all one part. It's also complete if the parts are compared from left to right, as by `ascending`, `descending` and `pairwise`, and the closure overwrites whole parts with fixed values. Otherwise it only tries a few rows, and can miss the mistake and return wrong rows. It makes copies of keys, so code that's generic in its key has to say `K: KeyParts`.
 
 ## Cost
 Each index is a balanced tree, and they all share one copy of each record. Editing a record takes logarithmic time for each index. So does a lookup, and each row that's read from a range.
