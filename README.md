@@ -113,11 +113,11 @@ The package goes through your record of indexes with Stet's *parts*, which are s
 Stet proves generic code for the types that it's given. These are proved for the sample collection in proved.stet, and for calls that return without a panic. The sample has a partial unique index of case-blind emails, a grouped index, and a second unique index with a compound key. That file also shows how to prove them for your own types.
 
 - After every edit, each index has exactly the records that have a key in it, and no two records share a key in a unique index.
-- A lookup by id, key, group, bound or prefix finds just what a scan would. Rows come in the index's order and then by id, or the opposite once reversed. A bound or a prefix keeps its range's other bounds and its direction.
+- A lookup by id, key, group, bound or prefix finds just what a scan would. Rows come in the index's order and then by id, or the opposite once reversed. A bound or a prefix keeps its range's other bounds and its direction. For `with_prefix`, that's proved of closures that fill in the sample key's first part. Refusing one that isn't a prefix is only tested.
 - A batch is judged by its end result, which is what making its changes one by one would leave. It fails with `Missing` exactly when a change names a record that's not there at that point, and names the first such id. Otherwise it fails with a `Conflict` exactly when two records in the end result would clash, and otherwise it stores that result and returns the new ids. So two records can always swap.
 - `insert` and `replace` are refused on the same terms. They and `remove` change just the one record, as asked.
 - `update` changes no other record. That it stores what its closure made, and when it's refused, are proved for one closure, which moves a desk and may fail.
-- A `Conflict` names the first index that has a clash, and two different records that clash in it, as the edit would have left them. After an edit of one record, that record is `second`.
+- A `Conflict` names the first index that has a clash, and two different records that clash in it, as the edit would have left them. After `insert`, `replace` or `update`, the edited record is `second`.
 - An edit or a batch that fails changes nothing, and a removed record's id never finds another.
 - Every tree stays balanced, so its depth is at most 2.41 × log₂(size + 1).
 
