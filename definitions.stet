@@ -13,6 +13,10 @@ spec fn SortedRows.has_lawful_ordering(self) -> Bool {
     and every a: K, b: K, c: K { not @precedes(a, c) or @precedes(a, b) or @precedes(b, c) }
 }
 
+spec fn SortedRows.is_ordered_like(self, other: SortedRows<R, K, P>) -> Bool {
+  identical(@precedes, other.precedes) and identical(@parts, other.parts)
+}
+
 spec fn SortedRows.goes_before(self, a: Entry<R, K>, b: Entry<R, K>) -> Bool {
   @precedes(a.key, b.key) or (not @precedes(b.key, a.key) and a.id < b.id)
 }
@@ -31,7 +35,7 @@ spec fn SortedRows.entry_of(self, id: Id<R>) -> Entry<R, K>? {
 
 spec fn SortedRows.differs_only_at(
   self,
-  before: SortedRows<R, K>,
+  before: SortedRows<R, K, P>,
   id: Id<R>,
   entry: Entry<R, K>?,
 ) -> Bool {
@@ -110,7 +114,7 @@ pub spec fn Range.includes(self, id: Id<R>) -> Bool {
 
 // Whether a range has exactly those of a wider one's entries whose keys pass a test, in the same
 // direction.
-spec fn Range.is_part_of(self, wider: Range<R, K>, passes: fn(K) -> Bool) -> Bool {
+spec fn Range.is_part_of(self, wider: Range<R, K, P>, passes: fn(K) -> Bool) -> Bool {
   identical(@rows, wider.rows)
     and @is_reversed == wider.is_reversed
     and if @rows.is_valid() {

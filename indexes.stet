@@ -25,15 +25,39 @@ pub trait RecordIndex<R: Owned>: Owned edits {
 }
 
 // An index in which no two records have the same key.
-pub type Unique<R: Owned, K: Owned> { key_of: fn(R) -> K?, sorted: SortedRows<R, K> }
+pub type Unique<R: Owned, K: Owned, P: Owned = WholeKey> {
+  key_of: fn(R) -> K?,
+  sorted: SortedRows<R, K, P>,
+}
 
-pub fn Unique.new(take key_of: fn(R) -> K, take precedes: fn(K, K) -> Bool) -> Unique<R, K> {
+pub fn Unique.new<R, K, P: NoParts>(
+  take key_of: fn(R) -> K,
+  take precedes: fn(K, K) -> Bool,
+) -> Unique<R, K, P> {
   Unique.partial(required_key(_, key_of), precedes)
 }
 
 // Makes an index that skips each record for which `key_of` returns none.
-pub fn Unique.partial(take key_of: fn(R) -> K?, take precedes: fn(K, K) -> Bool) -> Unique<R, K> {
-  Unique { key_of, sorted: SortedRows.new(precedes) }
+pub fn Unique.partial<R, K, P: NoParts>(
+  take key_of: fn(R) -> K?,
+  take precedes: fn(K, K) -> Bool,
+) -> Unique<R, K, P> {
+  Unique { key_of, sorted: SortedRows.new(precedes, P.new()) }
+}
+
+// Makes an index that has an ordering for each part of its key.
+pub fn Unique.compound<R, K, P: TwoOrMoreParts<K>>(
+  take key_of: fn(R) -> K,
+  take parts: P,
+) -> Unique<R, K, P> {
+  Unique.partial_compound(required_key(_, key_of), parts)
+}
+
+pub fn Unique.partial_compound<R, K, P: TwoOrMoreParts<K>>(
+  take key_of: fn(R) -> K?,
+  take parts: P,
+) -> Unique<R, K, P> {
+  Unique { key_of, sorted: SortedRows.by_parts(parts) }
 }
 
 pub fn Unique.get(self, key: K) -> read Row<R>? {
@@ -53,11 +77,11 @@ pub fn Unique.get(self, key: K) -> read Row<R>? {
   (try @sorted.first_with(key)).row.value
 }
 
-pub fn Unique.rows(self) -> Range<R, K> { @sorted.range() }
+pub fn Unique.rows(self) -> Range<R, K, P> { @sorted.range() }
 
-pub Unique<R, K> is RecordIndex<R> {
-  spec fn is_like(self, other: Unique<R, K>) -> Bool {
-    identical(@key_of, other.key_of) and identical(@sorted.precedes, other.sorted.precedes)
+pub Unique<R, K, P> is RecordIndex<R> {
+  spec fn is_like(self, other: Unique<R, K, P>) -> Bool {
+    identical(@key_of, other.key_of) and @sorted.is_ordered_like(other.sorted)
   }
 
   spec fn forbids(self, a: R, b: R) -> Bool {
@@ -184,19 +208,43 @@ fn SortedRows.find_repeated_key(self, take entries: List<Entry<R, K>>) -> Clash<
 }
 
 // An index in which any number of records may have the same key.
-pub type Grouped<R: Owned, K: Owned> { key_of: fn(R) -> K?, sorted: SortedRows<R, K> }
+pub type Grouped<R: Owned, K: Owned, P: Owned = WholeKey> {
+  key_of: fn(R) -> K?,
+  sorted: SortedRows<R, K, P>,
+}
 
-pub fn Grouped.new(take key_of: fn(R) -> K, take precedes: fn(K, K) -> Bool) -> Grouped<R, K> {
+pub fn Grouped.new<R, K, P: NoParts>(
+  take key_of: fn(R) -> K,
+  take precedes: fn(K, K) -> Bool,
+) -> Grouped<R, K, P> {
   Grouped.partial(required_key(_, key_of), precedes)
 }
 
 // Makes an index that skips each record for which `key_of` returns none.
-pub fn Grouped.partial(take key_of: fn(R) -> K?, take precedes: fn(K, K) -> Bool) -> Grouped<R, K> {
-  Grouped { key_of, sorted: SortedRows.new(precedes) }
+pub fn Grouped.partial<R, K, P: NoParts>(
+  take key_of: fn(R) -> K?,
+  take precedes: fn(K, K) -> Bool,
+) -> Grouped<R, K, P> {
+  Grouped { key_of, sorted: SortedRows.new(precedes, P.new()) }
+}
+
+// Makes an index that has an ordering for each part of its key.
+pub fn Grouped.compound<R, K, P: TwoOrMoreParts<K>>(
+  take key_of: fn(R) -> K,
+  take parts: P,
+) -> Grouped<R, K, P> {
+  Grouped.partial_compound(required_key(_, key_of), parts)
+}
+
+pub fn Grouped.partial_compound<R, K, P: TwoOrMoreParts<K>>(
+  take key_of: fn(R) -> K?,
+  take parts: P,
+) -> Grouped<R, K, P> {
+  Grouped { key_of, sorted: SortedRows.by_parts(parts) }
 }
 
 // Returns the rows that have this key, in the order that their records were inserted.
-pub fn Grouped.group(self, key: K) -> Range<R, K> {
+pub fn Grouped.group(self, key: K) -> Range<R, K, P> {
   from self
 
   claim result.is_part_of(@rows(), other => @sorted.is_same_key(other, key))
@@ -204,11 +252,11 @@ pub fn Grouped.group(self, key: K) -> Range<R, K> {
   @rows().at_or_after(key).at_or_before(key)
 }
 
-pub fn Grouped.rows(self) -> Range<R, K> { @sorted.range() }
+pub fn Grouped.rows(self) -> Range<R, K, P> { @sorted.range() }
 
-pub Grouped<R, K> is RecordIndex<R> {
-  spec fn is_like(self, other: Grouped<R, K>) -> Bool {
-    identical(@key_of, other.key_of) and identical(@sorted.precedes, other.sorted.precedes)
+pub Grouped<R, K, P> is RecordIndex<R> {
+  spec fn is_like(self, other: Grouped<R, K, P>) -> Bool {
+    identical(@key_of, other.key_of) and @sorted.is_ordered_like(other.sorted)
   }
 
   spec fn forbids(self, _a: R, _b: R) -> Bool { false }

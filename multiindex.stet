@@ -2,7 +2,7 @@
 
 pub module
 
-part definitions, drafts, indexes, orderings, prefixes, ranges, sorted_rows
+part definitions, drafts, indexes, key_parts, orderings, prefixes, ranges, sorted_rows
 
 import ./tree { Tree }
 
@@ -69,7 +69,7 @@ Missing<R> is Shown {
 // Returns an empty collection, even if the indexes were copied from one that has records.
 pub fn Collection.new(take indexes: I) -> Collection<R, I> {
   for part in I { indexes[part].clear() }
-  Collection { by: indexes, by_id: SortedRows.new(ascending), next_id: Id(1) }
+  Collection { by: indexes, by_id: SortedRows.new(ascending, WholeKey {}), next_id: Id(1) }
 }
 
 pub fn Collection.size(self) -> Size { @by_id.entries.size }

@@ -65,7 +65,7 @@ every other type is KeyParts {
 type Treatment = filled | kept | unknown | suspect
 
 // Returns where the matches start and end, or none if `fill_in` turns out not to be a prefix.
-fn SortedRows.find_prefix<R, K: KeyParts>(self, fill_in: pure fn(K) -> K) -> (Size, Size)? {
+fn SortedRows.find_prefix<R, K: KeyParts, P>(self, fill_in: pure fn(K) -> K) -> (Size, Size)? {
   claim if @is_valid() and @is_prefix(fill_in) {
     result is some((start, end)) and every at, entry in @items() {
       (start <= at < end) == @is_same_key(entry.key, fill_in(entry.key))
@@ -100,7 +100,7 @@ fn SortedRows.matches(self, key: K, fill_in: pure fn(K) -> K) -> Bool {
 // Returns how each part is treated, or none if some key that doesn't match sorts between two that
 // do. If a part that's kept is compared before one that's filled in, changing the filled one gives
 // such a key.
-fn SortedRows.treatments<R, K: KeyParts>(
+fn SortedRows.treatments<R, K: KeyParts, P>(
   self,
   samples: [K],
   fill_in: pure fn(K) -> K,
@@ -146,7 +146,7 @@ fn SortedRows.treatments<R, K: KeyParts>(
 }
 
 // If one key can't take the other's part, that part can't be what it has already.
-fn SortedRows.differ_in<R, K: KeyParts>(self, number: Int, a: K, b: K) -> Bool {
+fn SortedRows.differ_in<R, K: KeyParts, P>(self, number: Int, a: K, b: K) -> Bool {
   not @is_same_key(a, a.with_part_of(b, number) else return true)
 }
 

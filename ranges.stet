@@ -7,8 +7,8 @@ part of multiindex
 //
 // Each method takes at most logarithmic time, except when `with_prefix` has to check its rows.
 // "Before" and "after" go by the index's ordering, even in a range that's reversed.
-pub type Range<R: Owned, K: Owned> {
-  rows: read SortedRows<R, K>,
+pub type Range<R: Owned, K: Owned, P: Owned = WholeKey> {
+  rows: read SortedRows<R, K, P>,
   start: Size,
   end: Size,
   is_reversed: Bool = false,
@@ -37,14 +37,14 @@ pub fn Range.last(self) -> read Row<R>? {
   @get(@size() - 1)
 }
 
-pub fn Range.reversed(self) -> Range<R, K> {
+pub fn Range.reversed(self) -> Range<R, K, P> {
   claim result.size() == @size()
   claim every at in 0..@size() { identical(result.get(at), @get(@size() - 1 - at)) }
 
   Range { rows: @rows, start: @start, end: @end, is_reversed: not @is_reversed }
 }
 
-pub fn Range.at_or_after(self, key: K) -> Range<R, K> {
+pub fn Range.at_or_after(self, key: K) -> Range<R, K, P> {
   from self
 
   claim result.is_part_of(self, other => not @rows.precedes(other, key))
@@ -52,7 +52,7 @@ pub fn Range.at_or_after(self, key: K) -> Range<R, K> {
   @within(@rows.count_before(key), @end)
 }
 
-pub fn Range.after(self, key: K) -> Range<R, K> {
+pub fn Range.after(self, key: K) -> Range<R, K, P> {
   from self
 
   claim result.is_part_of(self, other => @rows.precedes(key, other))
@@ -60,7 +60,7 @@ pub fn Range.after(self, key: K) -> Range<R, K> {
   @within(@rows.count_through(key), @end)
 }
 
-pub fn Range.before(self, key: K) -> Range<R, K> {
+pub fn Range.before(self, key: K) -> Range<R, K, P> {
   from self
 
   claim result.is_part_of(self, other => @rows.precedes(other, key))
@@ -68,7 +68,7 @@ pub fn Range.before(self, key: K) -> Range<R, K> {
   @within(@start, @rows.count_before(key))
 }
 
-pub fn Range.at_or_before(self, key: K) -> Range<R, K> {
+pub fn Range.at_or_before(self, key: K) -> Range<R, K, P> {
   from self
 
   claim result.is_part_of(self, other => not @rows.precedes(key, other))
@@ -80,7 +80,7 @@ pub fn Range.at_or_before(self, key: K) -> Range<R, K> {
 // those parts overwritten, as `key => ("red", key.1)` does, so the index's own ordering decides
 // what matches. They have to be the parts that it compares first. Otherwise the rows needn't be
 // consecutive, and this panics if it sees that.
-pub fn Range.with_prefix<R, K: KeyParts>(self, fill_in: pure fn(K) -> K) -> Range<R, K> {
+pub fn Range.with_prefix<R, K: KeyParts, P>(self, fill_in: pure fn(K) -> K) -> Range<R, K, P> {
   from self
 
   claim if @rows.is_prefix(fill_in) {
@@ -93,12 +93,12 @@ pub fn Range.with_prefix<R, K: KeyParts>(self, fill_in: pure fn(K) -> K) -> Rang
 }
 
 // Returns the part of this range that's between two positions in the index, which may be nothing.
-fn Range.within(self, low: Size, high: Size) -> Range<R, K> {
+fn Range.within(self, low: Size, high: Size) -> Range<R, K, P> {
   start = max(@start, low)
   Range { rows: @rows, start, end: max(start, min(@end, high)), is_reversed: @is_reversed }
 }
 
-pub Range<R, K> is Iterator {
+pub Range<R, K, P> is Iterator {
   fn next(edit self) -> read Row<R>? {
     claim identical(result, (old self).get(0))
     claim every skipped: Size { identical(@get(skipped), (old self).get(skipped + 1)) }
@@ -110,7 +110,11 @@ pub Range<R, K> is Iterator {
 }
 
 // A range visits its index's entries by key and then by id, or in just the opposite order.
-pub proof fn is_in_order<R: Owned, K: Owned>(range: Range<R, K>, earlier: Int, later: Int) {
+pub proof fn is_in_order<R: Owned, K: Owned, P: Owned>(
+  range: Range<R, K, P>,
+  earlier: Int,
+  later: Int,
+) {
   claim if range.rows.is_valid()
       and earlier < later
       and range.get(earlier) is some(a)
@@ -127,7 +131,7 @@ pub proof fn is_in_order<R: Owned, K: Owned>(range: Range<R, K>, earlier: Int, l
 }
 
 // The claims about lookups say what a range includes, and this ties that to what a caller can read.
-pub proof fn gets_what_it_includes<R: Owned, K: Owned>(range: Range<R, K>, id: Id<R>) {
+pub proof fn gets_what_it_includes<R: Owned, K: Owned, P: Owned>(range: Range<R, K, P>, id: Id<R>) {
   claim range.includes(id) == any at in 0..range.size() { range.get(at)?.id == id }
 
   prove every at in range.start..range.end {

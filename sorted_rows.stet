@@ -8,14 +8,22 @@ type Entry<R: Owned, K: Owned> { key: K, id: Id<R>, row: Frozen<Row<R>> }
   claim @id == @row.id
 
 // The entries are sorted by key and then by id, so one can be found in logarithmic time however
-// many have its key.
-type SortedRows<R: Owned, K: Owned> { precedes: fn(K, K) -> Bool, entries: Tree<Entry<R, K>> }
-
-fn SortedRows.new(take precedes: fn(K, K) -> Bool) -> SortedRows<R, K> {
-  SortedRows { precedes, entries: Tree.new() }
+// many have its key. Unless `parts` is a WholeKey, `precedes` was made from it.
+type SortedRows<R: Owned, K: Owned, P: Owned = WholeKey> {
+  precedes: fn(K, K) -> Bool,
+  parts: P,
+  entries: Tree<Entry<R, K>>,
 }
 
-fn SortedRows.range(self) -> Range<R, K> { Range { rows: self, start: 0, end: @entries.size } }
+fn SortedRows.new(take precedes: fn(K, K) -> Bool, take parts: P) -> SortedRows<R, K, P> {
+  SortedRows { precedes, parts, entries: Tree.new() }
+}
+
+fn SortedRows.by_parts<R, K, P: TwoOrMoreParts<K>>(take parts: P) -> SortedRows<R, K, P> {
+  SortedRows.new(precedes_by_parts(_, _, parts), parts)
+}
+
+fn SortedRows.range(self) -> Range<R, K, P> { Range { rows: self, start: 0, end: @entries.size } }
 
 fn SortedRows.count_before(self, key: K) -> Size {
   claim result <= @entries.size
@@ -77,7 +85,7 @@ fn SortedRows.position_of(self, entry: Entry<R, K>) -> Size {
 }
 
 fn SortedRows.add(edit self, take entry: Entry<R, K>) {
-  claim identical(@precedes, old @precedes)
+  claim @is_ordered_like(old self)
   claim if (old self).is_valid() and (old self).entry_of((old entry).id) is none {
     @is_valid() and @differs_only_at(old self, (old entry).id, old entry)
   }
@@ -90,7 +98,7 @@ fn SortedRows.add(edit self, take entry: Entry<R, K>) {
 }
 
 fn SortedRows.remove(edit self, entry: Entry<R, K>) {
-  claim identical(@precedes, old @precedes)
+  claim @is_ordered_like(old self)
   claim if (old self).is_valid() { @is_valid() and @differs_only_at(old self, entry.id, none) }
 
   _ = @entries.remove(@position_of(entry))
@@ -98,7 +106,7 @@ fn SortedRows.remove(edit self, entry: Entry<R, K>) {
 
 // Replaces an entry by one that has the same id and the same key, and so belongs in the same place.
 fn SortedRows.overwrite(edit self, take entry: Entry<R, K>) {
-  claim identical(@precedes, old @precedes)
+  claim @is_ordered_like(old self)
   claim if (old self).is_valid()
       and (old self).entry_of((old entry).id) is some(leaving)
       and @is_same_key(leaving.key, (old entry).key) {
@@ -115,7 +123,7 @@ fn SortedRows.make_edits(edit self, edits: Edits<R>, key_of: fn(Row<R>) -> K?) {
     change.is_for(id) and identical((old self).entry_of(id), entry_for(change.before, key_of))
   }
 
-  claim identical(@precedes, old @precedes)
+  claim @is_ordered_like(old self)
   claim if is_up_to_date {
     @is_valid() and every id: Id<R> {
       identical(
@@ -150,7 +158,7 @@ fn SortedRows.make_edits(edit self, edits: Edits<R>, key_of: fn(Row<R>) -> K?) {
 // Replaces a record's entry. Either one is none if the index skips the record, or there's no
 // record.
 fn SortedRows.exchange(edit self, leaving: Entry<R, K>?, take arriving: Entry<R, K>?) {
-  claim identical(@precedes, old @precedes)
+  claim @is_ordered_like(old self)
   claim every id: Id<R> {
     if (old self).is_valid()
         and identical((old self).entry_of(id), leaving)
