@@ -20,6 +20,8 @@ LINES = f"""\
 var tickets = sold(each({SMALL}, {LARGE}), each(Arrival.all))
   make(edit tickets, each(Call.all))
   rotate_seats(edit tickets)
+tasks = planned(each({SMALL}, {LARGE}))
+  count_tasks(tasks, each(Search.all))
 """
 
 
@@ -40,13 +42,15 @@ def work_by_case(line):
 def main():
     command = ["stet", "eval", "tests/work.tests", "--cost", "--json", "--for", "10m"]
     output = subprocess.run(command, input=LINES, stdout=subprocess.PIPE, text=True).stdout
-    setup, calls, batch = map(work_by_case, json.loads(output)["lines"])
+    setup, calls, batch, planning, searches = map(work_by_case, json.loads(output)["lines"])
 
     work = {}
     for (size, arrival, call), total in calls.items():
         work[size, f"{call}, {arrival}"] = total - setup[size, arrival]
     for (size, arrival), total in batch.items():
         work[size, f"each record of a batch, {arrival}"] = (total - setup[size, arrival]) // size
+    for (size, search), total in searches.items():
+        work[size, f"tasks by {search}"] = total - planning[size,]
 
     too_slow = []
     for name in [name for size, name in work if size == SMALL]:

@@ -166,3 +166,51 @@ test "each call that's measured does its job" {
   rotate_seats(edit tickets)
   make(edit tickets, each(Call.all))
 }
+
+data Task { org: Int, due: Int, is_done: Bool = false }
+
+data TaskIndexes {
+  flag_last: Grouped<Task, (Int, Int, Bool)>,
+  flag_between: Grouped<Task, (Int, Bool, Int)>,
+}
+
+type Tasks = Collection<Task, TaskIndexes>
+
+fn flag_last(task: Task) -> (Int, Int, Bool) { (task.org, task.due, task.is_done) }
+fn flag_between(task: Task) -> (Int, Bool, Int) { (task.org, task.is_done, task.due) }
+
+// Returns tasks in four orgs, none of which is done.
+fn planned(size: Size) -> Tasks {
+  var tasks = Tasks.new(TaskIndexes {
+    flag_last: Grouped.new(flag_last, ascending),
+    flag_between: Grouped.new(flag_between, ascending),
+  })
+
+  for n in 0..size {
+    _ = tasks.insert(Task { org: n % 4, due: n % 365 }) catch _ { panic("no index is unique") }
+  }
+
+  tasks
+}
+
+type Search = org | org_and_due | org_before_flag | org_and_flag
+
+fn count_tasks(tasks: Tasks, search: Search) -> Size {
+  (last, between) = (tasks.by.flag_last.rows(), tasks.by.flag_between.rows())
+  count = match search {
+    :org => last.with_prefix(key => (2, key.1, key.2)).size()
+    :org_and_due => last.with_prefix(key => (2, 0, key.2)).size()
+    :org_before_flag => between.with_prefix(key => (2, key.1, key.2)).size()
+    :org_and_flag => between.with_prefix(key => (2, false, key.2)).size()
+  }
+
+  // Task 730 is org 2's first that's due on day 0, and there's another every 4 * 365.
+  expect count
+    == if search is :org_and_due { (tasks.size() + 729) / 1460 } else { tasks.size() / 4 }
+  count
+}
+
+test "100,000 tasks are counted by a prefix" {
+  tasks = planned(100_000)
+  expect Search.all.map(search => count_tasks(tasks, search)) == [25_000, 68, 25_000, 25_000]
+}
