@@ -22,6 +22,8 @@ var tickets = sold(each({SMALL}, {LARGE}), each(Arrival.all))
   rotate_seats(edit tickets)
 tasks = planned(each({SMALL}, {LARGE}))
   count_tasks(tasks, each(Search.all))
+numbers = counted(each({SMALL}, {LARGE}), each(0..16))
+  count_ones(numbers, each(Prefix.all))
 """
 
 
@@ -42,7 +44,8 @@ def work_by_case(line):
 def main():
     command = ["stet", "eval", "tests/work.tests", "--cost", "--json", "--for", "10m"]
     output = subprocess.run(command, input=LINES, stdout=subprocess.PIPE, text=True).stdout
-    setup, calls, batch, planning, searches = map(work_by_case, json.loads(output)["lines"])
+    lines = map(work_by_case, json.loads(output)["lines"])
+    setup, calls, batch, planning, searches, counting, prefixes = lines
 
     work = {}
     for (size, arrival, call), total in calls.items():
@@ -51,6 +54,8 @@ def main():
         work[size, f"each record of a batch, {arrival}"] = (total - setup[size, arrival]) // size
     for (size, search), total in searches.items():
         work[size, f"tasks by {search}"] = total - planning[size,]
+    for (size, varied, prefix), total in prefixes.items():
+        work[size, f"{prefix}, varying {int(varied):04b}"] = total - counting[size, varied]
 
     too_slow = []
     for name in [name for size, name in work if size == SMALL]:

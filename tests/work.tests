@@ -214,3 +214,56 @@ test "100,000 tasks are counted by a prefix" {
   tasks = planned(100_000)
   expect Search.all.map(search => count_tasks(tasks, search)) == [25_000, 68, 25_000, 25_000]
 }
+
+type Digits = (Int, Int, Int, Int)
+
+data DigitIndexes {
+  two: Grouped<Digits, (Int, Int)>,
+  three: Grouped<Digits, (Int, Int, Int)>,
+  four: Grouped<Digits, Digits>,
+}
+
+type Numbers = Collection<Digits, DigitIndexes>
+
+fn first_two(digits: Digits) -> (Int, Int) { (digits.0, digits.1) }
+fn first_three(digits: Digits) -> (Int, Int, Int) { (digits.0, digits.1, digits.2) }
+fn all_four(digits: Digits) -> Digits { digits }
+
+// Each of the four bits of `varied` says whether that part runs from 0 to 2, or is always 1.
+fn counted(size: Size, varied: Int) -> Numbers {
+  var numbers = Numbers.new(DigitIndexes {
+    two: Grouped.new(first_two, ascending),
+    three: Grouped.new(first_three, ascending),
+    four: Grouped.new(all_four, ascending),
+  })
+
+  for n in 0..size {
+    digits = [0, 1, 2, 3].map(at => if (varied >> at) % 2 == 1 { n / 3.pow(at) % 3 } else { 1 })
+    _ = numbers.insert((digits[0], digits[1], digits[2], digits[3])) catch _ {
+      panic("no index is unique")
+    }
+  }
+
+  numbers
+}
+
+type Prefix = one_of_two | one_of_three | two_of_three | one_of_four | two_of_four | three_of_four
+
+fn count_ones(numbers: Numbers, prefix: Prefix) {
+  (two, three, four) = (numbers.by.two.rows(), numbers.by.three.rows(), numbers.by.four.rows())
+  count = match prefix {
+    :one_of_two => two.with_prefix(key => (1, key.1)).size()
+    :one_of_three => three.with_prefix(key => (1, key.1, key.2)).size()
+    :two_of_three => three.with_prefix(key => (1, 1, key.2)).size()
+    :one_of_four => four.with_prefix(key => (1, key.1, key.2, key.3)).size()
+    :two_of_four => four.with_prefix(key => (1, 1, key.2, key.3)).size()
+    :three_of_four => four.with_prefix(key => (1, 1, 1, key.3)).size()
+  }
+
+  // The matches grow with the collection, so visiting them would show.
+  expect count >= numbers.size() / 27
+}
+
+test "each prefix that's measured finds its share of the rows" {
+  count_ones(counted(81, each(0..16)), each(Prefix.all))
+}
