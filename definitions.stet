@@ -8,10 +8,12 @@ part of multiindex
 spec fn SortedRows.items(self) -> [Entry<R, K>] { @entries.items() }
 
 // Whether the user's function is a strict weak ordering, as a sort needs.
-spec fn SortedRows.has_lawful_ordering(self) -> Bool {
-  (every a: K, b: K { not (@precedes(a, b) and @precedes(b, a)) })
-    and every a: K, b: K, c: K { not @precedes(a, c) or @precedes(a, b) or @precedes(b, c) }
+spec fn is_lawful<T>(precedes: fn(T, T) -> Bool) -> Bool {
+  (every a: T, b: T { not (precedes(a, b) and precedes(b, a)) })
+    and every a: T, b: T, c: T { not precedes(a, c) or precedes(a, b) or precedes(b, c) }
 }
+
+spec fn SortedRows.has_lawful_ordering(self) -> Bool { is_lawful(@precedes) }
 
 spec fn SortedRows.is_ordered_like(self, other: SortedRows<R, K, P>) -> Bool {
   identical(@precedes, other.precedes) and identical(@parts, other.parts)
@@ -95,13 +97,22 @@ spec fn Unique.would_share_key(self, edits: Edits<R>, a: Id<R>, b: Id<R>) -> Boo
   a != b and @sorted.share_key(@entry_after(edits, a), @entry_after(edits, b))
 }
 
-// Whether `fill_in` overwrites what the ordering compares first. Then a key that doesn't match is
-// on the same side of every key that does.
-spec fn SortedRows.is_prefix(self, fill_in: fn(K) -> K) -> Bool {
-  every a: K, b: K {
-    (not @precedes(a, fill_in(a)) or @precedes(a, fill_in(b)))
-      and (not @precedes(fill_in(a), a) or @precedes(fill_in(b), a))
-  }
+// Whether the entries are ordered by the parts of their keys, and each part's ordering is lawful.
+spec fn SortedRows.goes_by_parts<R, K, P: TwoOrMoreParts<K>>(self) -> Bool {
+  @parts.are_lawful() and every a: K, b: K { @precedes(a, b) == @parts.precedes(a, b) }
+}
+
+// Whether one of a key's parts ties with a value.
+spec fn has_first<K, P: TwoOrMoreParts<K>>(parts: P, key: K, value: P.First) -> Bool {
+  not parts.first_is_before(key, value) and not parts.first_is_after(key, value)
+}
+
+spec fn has_second<K, P: ThreeOrMoreParts<K>>(parts: P, key: K, value: P.Second) -> Bool {
+  not parts.second_is_before(key, value) and not parts.second_is_after(key, value)
+}
+
+spec fn has_third<K, P: FourOrMoreParts<K>>(parts: P, key: K, value: P.Third) -> Bool {
+  not parts.third_is_before(key, value) and not parts.third_is_after(key, value)
 }
 
 // Whether a range includes the entry at this position in its index.

@@ -57,30 +57,82 @@ pub WholeKey is NoParts {
 // The orderings of a key of type K. The members are internal, so that no other package can add a
 // type that doesn't compare the parts from left to right.
 pub trait TwoOrMoreParts<K>: Owned + Copy + Equal {
-  else "The index needs a TwoParts, ThreeParts or FourParts that has the types of its key's parts."
+  else "A prefix needs a compound index, whose TwoParts, ThreeParts or FourParts suits its key."
 
+  type First
+
+  internal spec are_lawful(self) -> Bool
   internal precedes(self, a: K, b: K) -> Bool uses nothing
+
+  // These compare one part of a key with a value, by that part's ordering.
+  internal first_is_before(self, key: K, value: Self.First) -> Bool uses nothing
+  internal first_is_after(self, key: K, value: Self.First) -> Bool uses nothing
+}
+
+pub trait ThreeOrMoreParts<K>: TwoOrMoreParts<K> {
+  else "A prefix of two parts needs a compound index of three or four."
+
+  type Second
+
+  internal second_is_before(self, key: K, value: Self.Second) -> Bool uses nothing
+  internal second_is_after(self, key: K, value: Self.Second) -> Bool uses nothing
+}
+
+pub trait FourOrMoreParts<K>: ThreeOrMoreParts<K> {
+  else "A prefix of three parts needs a compound index of four."
+
+  type Third
+
+  internal third_is_before(self, key: K, value: Self.Third) -> Bool uses nothing
+  internal third_is_after(self, key: K, value: Self.Third) -> Bool uses nothing
 }
 
 pub TwoParts<A, B> is TwoOrMoreParts<(A, B)> {
+  spec fn are_lawful(self) -> Bool { is_lawful(@first) and is_lawful(@second) }
+
   fn precedes(self, a: (A, B), b: (A, B)) -> Bool {
     decided_by(@first, a.0, b.0) else @second(a.1, b.1)
   }
+
+  fn first_is_before(self, key: (A, B), value: A) -> Bool { @first(key.0, value) }
+  fn first_is_after(self, key: (A, B), value: A) -> Bool { @first(value, key.0) }
 }
 
-pub ThreeParts<A, B, C> is TwoOrMoreParts<(A, B, C)> {
+pub ThreeParts<A, B, C> is TwoOrMoreParts<(A, B, C)>, ThreeOrMoreParts<(A, B, C)> {
+  spec fn are_lawful(self) -> Bool {
+    is_lawful(@first) and is_lawful(@second) and is_lawful(@third)
+  }
+
   fn precedes(self, a: (A, B, C), b: (A, B, C)) -> Bool {
     decided_by(@first, a.0, b.0) else decided_by(@second, a.1, b.1) else @third(a.2, b.2)
   }
+
+  fn first_is_before(self, key: (A, B, C), value: A) -> Bool { @first(key.0, value) }
+  fn first_is_after(self, key: (A, B, C), value: A) -> Bool { @first(value, key.0) }
+  fn second_is_before(self, key: (A, B, C), value: B) -> Bool { @second(key.1, value) }
+  fn second_is_after(self, key: (A, B, C), value: B) -> Bool { @second(value, key.1) }
 }
 
-pub FourParts<A, B, C, D> is TwoOrMoreParts<(A, B, C, D)> {
+pub FourParts<A, B, C, D> is TwoOrMoreParts<(A, B, C, D)>,
+    ThreeOrMoreParts<(A, B, C, D)>,
+    FourOrMoreParts<(A, B, C, D)> {
+  spec fn are_lawful(self) -> Bool {
+    is_lawful(@first) and is_lawful(@second) and is_lawful(@third) and is_lawful(@fourth)
+  }
+
   fn precedes(self, a: (A, B, C, D), b: (A, B, C, D)) -> Bool {
     decided_by(@first, a.0, b.0)
       else decided_by(@second, a.1, b.1)
       else decided_by(@third, a.2, b.2)
       else @fourth(a.3, b.3)
   }
+
+  fn first_is_before(self, key: (A, B, C, D), value: A) -> Bool { @first(key.0, value) }
+  fn first_is_after(self, key: (A, B, C, D), value: A) -> Bool { @first(value, key.0) }
+  fn second_is_before(self, key: (A, B, C, D), value: B) -> Bool { @second(key.1, value) }
+  fn second_is_after(self, key: (A, B, C, D), value: B) -> Bool { @second(value, key.1) }
+  fn third_is_before(self, key: (A, B, C, D), value: C) -> Bool { @third(key.2, value) }
+  fn third_is_after(self, key: (A, B, C, D), value: C) -> Bool { @third(value, key.2) }
 }
 
 // Returns whether `a` comes before `b`, or none if they tie and the next part has to decide.

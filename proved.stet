@@ -2,17 +2,18 @@
 // module, so users can't import it.
 
 import ./multiindex { Change, Collection, Conflict, Grouped, Id, Missing, Range, Row, Unique }
-import ./multiindex { ascending, descending, is_in_order, pairwise }
+import ./multiindex { TwoParts, ascending, descending, is_in_order }
 
 pub data Account { email: Text, level: Int, team: Text, desk: Int, is_active: Bool }
 
 pub data Indexes {
   email: Unique<Account, Text>,  // It's partial, and keys that differ can tie.
   level: Grouped<Account, Int>,
-  desk: Unique<Account, (Text, Int)>,  // It's compound, and each part has its own ordering.
+  desk: Unique<Account, (Text, Int), TwoParts<Text, Int>>,
 }
 
 pub type Accounts = Collection<Account, Indexes>
+pub type DeskRange = Range<Account, (Text, Int), TwoParts<Text, Int>>
 
 fn active_email(account: Account) -> Text? {
   if account.is_active { account.email } else { none }
@@ -26,7 +27,7 @@ fn indexes() -> Indexes {
   Indexes {
     email: Unique.partial(active_email, ignoring_case),
     level: Grouped.new(level_of, descending),
-    desk: Unique.new(team_and_desk, pairwise(_, _, ascending, descending)),
+    desk: Unique.compound(team_and_desk, TwoParts(ascending, descending)),
   }
 }
 
@@ -168,7 +169,7 @@ pub fn between_levels(accounts: Accounts, low: Int, high: Int) -> Range<Account,
   accounts.by.level.rows().after(high).before(low)
 }
 
-pub fn in_team(accounts: Accounts, team: Text) -> Range<Account, (Text, Int)> {
+pub fn in_team(accounts: Accounts, team: Text) -> DeskRange {
   from accounts
 
   claim if is_sound(accounts) {
@@ -177,11 +178,11 @@ pub fn in_team(accounts: Accounts, team: Text) -> Range<Account, (Text, Int)> {
     }
   }
 
-  accounts.by.desk.rows().with_prefix(key => (team, key.1))
+  accounts.by.desk.rows().with_prefix(team)
 }
 
 // A prefix keeps its range's bounds and direction. A team's desks are descending in the index.
-pub fn desks_above(accounts: Accounts, team: Text, desk: Int) -> Range<Account, (Text, Int)> {
+pub fn desks_above(accounts: Accounts, team: Text, desk: Int) -> DeskRange {
   from accounts
 
   claim if is_sound(accounts) {
@@ -193,7 +194,7 @@ pub fn desks_above(accounts: Accounts, team: Text, desk: Int) -> Range<Account, 
     }
   }
 
-  accounts.by.desk.rows().before((team, desk)).reversed().with_prefix(key => (team, key.1))
+  accounts.by.desk.rows().before((team, desk)).reversed().with_prefix(team)
 }
 
 pub proof fn desks_above_rise(accounts: Accounts, team: Text, desk: Int, earlier: Int, later: Int) {

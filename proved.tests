@@ -3,7 +3,9 @@
 const ann = Account { email: "ann@x", level: 1, team: "red", desk: 1, is_active: true }
 const bo = Account { email: "bo@x", level: 3, team: "red", desk: 2, is_active: true }
 
-fn ids<K: Owned>(range: Range<Account, K>) -> List<Int> { range.map(row => Int(row.id)) }
+fn ids<K: Owned, P: Owned>(range: Range<Account, K, P>) -> List<Int> {
+  range.map(row => Int(row.id))
+}
 
 test "the sample collection can be edited and searched" {
   var accounts = no_accounts()

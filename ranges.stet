@@ -5,8 +5,8 @@ part of multiindex
 // Consecutive rows of an index, to loop over or to narrow. Rows with the same key come in the order
 // of their ids. A range borrows its collection, which can't be edited while the range is in use.
 //
-// Each method takes at most logarithmic time, except when `with_prefix` has to check its rows.
-// "Before" and "after" go by the index's ordering, even in a range that's reversed.
+// Each method takes at most logarithmic time. "Before" and "after" go by the index's ordering, even
+// in a range that's reversed.
 pub type Range<R: Owned, K: Owned, P: Owned = WholeKey> {
   rows: read SortedRows<R, K, P>,
   start: Size,
@@ -74,22 +74,6 @@ pub fn Range.at_or_before(self, key: K) -> Range<R, K, P> {
   claim result.is_part_of(self, other => not @rows.precedes(key, other))
 
   @within(@start, @rows.count_through(key))
-}
-
-// Keeps the rows whose compound key begins with some given parts. `fill_in` returns a key with
-// those parts overwritten, as `key => ("red", key.1)` does, so the index's own ordering decides
-// what matches. They have to be the parts that it compares first. Otherwise the rows needn't be
-// consecutive, and this panics if it sees that.
-pub fn Range.with_prefix<R, K: KeyParts, P>(self, fill_in: pure fn(K) -> K) -> Range<R, K, P> {
-  from self
-
-  claim if @rows.is_prefix(fill_in) {
-    result.is_part_of(self, key => @rows.is_same_key(key, fill_in(key)))
-  }
-
-  (low, high) = @rows.find_prefix(fill_in)
-    else panic("with_prefix has to fill in the parts that the index's ordering compares first")
-  @within(low, high)
 }
 
 // Returns the part of this range that's between two positions in the index, which may be nothing.

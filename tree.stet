@@ -45,6 +45,22 @@ pub fn Tree.partition_point(self, passes: fn(T) -> Bool) -> Size {
   }
 }
 
+// Does the same among the items from `start` up to `end`, and tests no others. Those before them
+// count as passing, and those after them as failing.
+pub fn Tree.partition_point_in(self, start: Size, end: Size, passes: fn(T) -> Bool) -> Size {
+  claim result <= @size
+  claim result == 0 or result <= start or (result <= end and passes(@items()[result - 1]))
+  claim result == @size or (result >= start and (result >= end or not passes(@items()[result])))
+
+  node = @root else return 0
+  skipped = node.left.size + 1
+  if skipped <= start or (skipped <= end and passes(node.item)) {
+    skipped + node.right.partition_point_in(max(start - skipped, 0), max(end - skipped, 0), passes)
+  } else {
+    node.left.partition_point_in(start, end, passes)
+  }
+}
+
 pub fn Tree.set(edit self, position: Size, take item: T) {
   require position < @size
   claim @size == old @size

@@ -45,6 +45,19 @@ test "a search finds where the items that pass end" {
   expect counting_to(size).partition_point(number => number < limit) == limit
 }
 
+test "a search between two positions tests no item outside them" {
+  tree = counting_to(9)
+  start = each(0..=9)
+  end = each(start..=9)
+  limit = each(0..=9)
+  found = tree.partition_point_in(start, end, number => {
+    expect start <= number < end
+    number < limit
+  })
+
+  expect found == limit.clamp(start, end)
+}
+
 test "a tree stays shallow wherever it grows and shrinks" {
   halves = each(0, 1, 2)  // The front, the middle or the back.
   var tree = Tree<Int>.new()

@@ -1,13 +1,13 @@
 // An account service that keeps emails unique among active users, and ranks each team's members.
 
-import multiindex { Collection, Grouped, Range, Unique, ascending, descending, pairwise }
+import multiindex { Collection, Grouped, Range, TwoParts, Unique, ascending, descending }
 
 data Account { name: Text, email: Text, team: Text, points: Int, is_active: Bool = true }
 
 data Indexes {
   email: Unique<Account, Text>,
   points: Grouped<Account, Int>,
-  ranking: Grouped<Account, (Text, Int)>,
+  ranking: Grouped<Account, (Text, Int), TwoParts<Text, Int>>,
 }
 
 type Accounts = Collection<Account, Indexes>
@@ -24,21 +24,21 @@ fn no_accounts() -> Accounts {
   Accounts.new(Indexes {
     email: Unique.partial(active_email, ignoring_case),
     points: Grouped.new(points_of, ascending),
-    ranking: Grouped.new(team_and_points, pairwise(_, _, ascending, descending)),
+    ranking: Grouped.compound(team_and_points, TwoParts(ascending, descending)),
   })
 }
 
-fn best_first(accounts: Accounts, team: Text) -> Range<Account, (Text, Int)> {
+fn best_first(accounts: Accounts, team: Text) -> Range<Account, (Text, Int), TwoParts<Text, Int>> {
   from accounts
 
-  accounts.by.ranking.rows().with_prefix(key => (team, key.1))
+  accounts.by.ranking.rows().with_prefix(team)
 }
 
 fn owner_of(accounts: Accounts, email: Text) -> Text {
   accounts.by.email.get(email)?.record.name else "nobody"
 }
 
-fn names<K: Owned>(range: Range<Account, K>) -> Text {
+fn names<K: Owned, P: Owned>(range: Range<Account, K, P>) -> Text {
   range.map(row => row.record.name).join(", ")
 }
 

@@ -1,13 +1,12 @@
-import multiindex { Collection, Conflict, Grouped, Range, Unique, ascending, descending, pairwise }
-import sim
-import tasks
+import multiindex { Collection, Conflict, Grouped, Range, ThreeParts, TwoParts, Unique }
+import multiindex { ascending, descending, pairwise }
 
 data Player { name: Text, team: Text, shirt: Int, goals: Int }
 
 data Indexes {
-  shirt: Unique<Player, (Text, Int)>,
-  scorers: Grouped<Player, (Text, Int)>,
-  roster: Unique<Player, (Text, Int, Text)>,
+  shirt: Unique<Player, (Text, Int), TwoParts<Text, Int>>,
+  scorers: Grouped<Player, (Text, Int), TwoParts<Text, Int>>,
+  roster: Unique<Player, (Text, Int, Text), ThreeParts<Text, Int, Text>>,
 }
 
 type League = Collection<Player, Indexes>
@@ -19,9 +18,9 @@ fn ignoring_case(a: Text, b: Text) -> Bool { a.lower_ascii() < b.lower_ascii() }
 
 fn league() -> League {
   var players = League.new(Indexes {
-    shirt: Unique.new(team_and_shirt, ascending),
-    scorers: Grouped.new(team_and_goals, pairwise(_, _, ignoring_case, descending)),
-    roster: Unique.new(roster_key, descending),
+    shirt: Unique.compound(team_and_shirt, TwoParts(ascending, ascending)),
+    scorers: Grouped.compound(team_and_goals, TwoParts(ignoring_case, descending)),
+    roster: Unique.compound(roster_key, ThreeParts(descending, descending, descending)),
   })
 
   _ = players.insert(Player { name: "a", team: "red", shirt: 9, goals: 2 })
@@ -32,7 +31,9 @@ fn league() -> League {
   players
 }
 
-fn names<K: Owned>(range: Range<Player, K>) -> Text { range.map(row => row.record.name).join("") }
+fn names<K: Owned, P: Owned>(range: Range<Player, K, P>) -> Text {
+  range.map(row => row.record.name).join("")
+}
 
 test "a compound key clashes only if all of its parts do" {
   var players = league()
@@ -49,65 +50,37 @@ test "each part of a key can have its own ordering" {
 
 test "a prefix matches by the index's ordering, and can be narrowed further" {
   players = league()
-  red = players.by.scorers.rows().with_prefix(key => ("RED", key.1))
+  red = players.by.scorers.rows().with_prefix("RED")
   expect names(red) == "cad" and names(red.after(("red", 5))) == "ad"
-  expect names(players.by.shirt.rows().with_prefix(key => ("red", key.1))) == "cda"
+  expect names(players.by.shirt.rows().with_prefix("red")) == "cda"
 
   absent = each("", "green", "z")
-  expect players.by.shirt.rows().with_prefix(key => (absent, key.1)).is_empty()
+  expect players.by.shirt.rows().with_prefix(absent).is_empty()
 }
 
 test "a prefix keeps the bounds and the direction of its range" {
   players = league()
   shirts = players.by.shirt.rows()
-  expect names(shirts.after(("red", 1)).with_prefix(key => ("red", key.1))) == "da"
-  expect names(shirts.before(("red", 9)).with_prefix(key => ("red", key.1))) == "cd"
-  expect names(shirts.before(("red", 9)).with_prefix(key => ("white", key.1))) == ""
-  expect names(shirts.reversed().with_prefix(key => ("red", key.1))) == "adc"
+  expect names(shirts.after(("red", 1)).with_prefix("red")) == "da"
+  expect names(shirts.before(("red", 9)).with_prefix("red")) == "cd"
+  expect names(shirts.before(("red", 9)).with_prefix("white")) == ""
+  expect names(shirts.reversed().with_prefix("red")) == "adc"
 }
 
 test "a prefix can have several parts" {
   players = league()
-  expect names(players.by.roster.rows().with_prefix(key => ("red", 2, key.2))) == "da"
-}
-
-test "filling in a later part panics, in place of giving wrong rows" {
-  sim.allow_panics(1)
-  expect tasks.isolated(() => {
-    players = league()
-    players.by.shirt.rows().with_prefix(key => (key.0, 9)).size()
-  }) fails tasks.StopReport { .. }
+  expect names(players.by.roster.rows().with_prefix_of_two("red", 2)) == "da"
 }
 
 data ByShirt { shirt: Unique<Player, (Text, Int)> }
 
-fn number_first(a: (Text, Int), b: (Text, Int)) -> Bool { (a.1, a.0) < (b.1, b.0) }
-
-test "a later part is a prefix if the ordering compares it first" {
-  var players =
-    Collection<Player, ByShirt>.new(ByShirt { shirt: Unique.new(team_and_shirt, number_first) })
+test "`pairwise` orders a whole key by each of its two parts" {
+  var players = Collection<Player, ByShirt>.new(ByShirt {
+    shirt: Unique.new(team_and_shirt, pairwise(_, _, ignoring_case, descending)),
+  })
 
   source = league()
   for row in source.rows() { _ = players.insert(row.record) }
-  expect names(players.by.shirt.rows().with_prefix(key => (key.0, 9))) == "ba"
-}
-
-data Shift { worker: Int, day: Int }
-
-Shift is Ordered
-
-data ByShift { shift: Unique<Shift, Shift> }
-
-fn itself(shift: Shift) -> Shift { shift }
-
-test "filling in a record's later field panics, even if only one row doesn't have it" {
-  sim.allow_panics(1)
-  expect tasks.isolated(() => {
-    var shifts = Collection<Shift, ByShift>.new(ByShift { shift: Unique.new(itself, ascending) })
-    for worker in 0..40 {
-      _ = shifts.insert(Shift { worker, day: if worker == 7 { 4 } else { 3 } })
-    }
-
-    shifts.by.shift.rows().with_prefix(shift => Shift { ..shift, day: 3 }).size()
-  }) fails tasks.StopReport { .. }
+  expect names(players.by.shirt.rows()) == "badce"
+  expect names(players.by.shirt.rows().after(("RED", 9)).before(("RED", 1))) == "d"
 }

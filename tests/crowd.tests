@@ -2,7 +2,7 @@
 // changes. model.tests tries more of the odd cases, but only has room for a few dozen records.
 
 import multiindex { Change, Collection, Conflict, Grouped, Id, Missing, Range, Row, Unique }
-import multiindex { ascending, descending, pairwise }
+import multiindex { TwoParts, ascending, descending }
 import random { Rng }
 
 data Account { email: Text, team: Int, desk: Int, is_active: Bool }
@@ -10,7 +10,7 @@ data Account { email: Text, team: Int, desk: Int, is_active: Bool }
 data Indexes {
   team: Grouped<Account, Int>,
   email: Unique<Account, Text>,
-  desk: Unique<Account, (Int, Int)>,
+  desk: Unique<Account, (Int, Int), TwoParts<Int, Int>>,
 }
 
 type Accounts = Collection<Account, Indexes>
@@ -70,7 +70,7 @@ fn first_index_with_clash(model: Model) -> Text? {
   none
 }
 
-fn expect_rows<K: Owned>(range: Range<Account, K>, expected: [Row<Account>]) {
+fn expect_rows<K: Owned, P: Owned>(range: Range<Account, K, P>, expected: [Row<Account>]) {
   expect range.map(row => Row { ..row }) == expected
 }
 
@@ -92,7 +92,7 @@ fn expect_lookups_match_scans(accounts: Accounts, model: Model, edit rng: Rng) {
   desk = rng.choice(rows)?.record.desk else 0
   expect_rows(accounts.by.team.group(team), rows.filter(row => row.record.team == team))
   expect_rows(
-    accounts.by.desk.rows().after((team, desk)).reversed().with_prefix(key => (team, key.1)),
+    accounts.by.desk.rows().after((team, desk)).reversed().with_prefix(team),
     by_desk.filter(row => row.record.team == team and row.record.desk < desk).reversed(),
   )
 }
@@ -191,7 +191,7 @@ test "a collection that grows to thousands of records and shrinks again agrees w
   var accounts = Accounts.new(Indexes {
     team: Grouped.new(team_of, descending),
     email: Unique.partial(active_email, ignoring_case),
-    desk: Unique.new(team_and_desk, pairwise(_, _, ascending, descending)),
+    desk: Unique.compound(team_and_desk, TwoParts(ascending, descending)),
   })
 
   for round in 0..120 {

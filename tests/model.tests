@@ -4,7 +4,7 @@
 import multiindex {
   Change, Claimant, Collection, Conflict, Grouped, Id, Missing, Range, Row, Unique,
 }
-import multiindex { ascending, descending, pairwise }
+import multiindex { TwoParts, ascending, descending }
 import random
 
 // The numbers are few, so that records often clash.
@@ -17,7 +17,7 @@ data Indexes {
   team: Grouped<Member, Int>,
   badge: Unique<Member, Int>,
   idle_desk: Grouped<Member, Int>,
-  desk: Unique<Member, (Int, Int)>,
+  desk: Unique<Member, (Int, Int), TwoParts<Int, Int>>,
 }
 
 type Members = Collection<Member, Indexes>
@@ -42,7 +42,7 @@ fn no_members() -> Members {
     team: Grouped.new(team_of, descending),
     badge: Unique.partial(active_badge, by_halves),
     idle_desk: Grouped.partial(idle_desk, by_halves),
-    desk: Unique.new(team_and_desk, pairwise(_, _, ascending, descending)),
+    desk: Unique.compound(team_and_desk, TwoParts(ascending, descending)),
   })
 }
 
@@ -127,7 +127,7 @@ fn expect_real_conflict(conflict: Conflict<Member>, before: Model, changes: [Cha
   expect clash_in(conflict.index, conflict.first.record, conflict.second.record)
 }
 
-fn expect_rows<K: Owned>(range: Range<Member, K>, expected: [Row<Member>]) {
+fn expect_rows<K: Owned, P: Owned>(range: Range<Member, K, P>, expected: [Row<Member>]) {
   expect range.map(row => Row { ..row }) == expected
   expect range.reversed().map(row => Row { ..row }) == expected.reversed()
   expect range.size() == expected.size and range.last() == expected.last()
@@ -164,7 +164,7 @@ fn expect_lookups_match_scans(members: Members, model: Model) {
   for team in 0..=3 {
     mates = by_desk.filter(row => row.record.team == team)
     expect_rows(members.by.team.group(team), rows.filter(row => row.record.team == team))
-    expect_rows(members.by.desk.rows().with_prefix(key => (team, key.1)), mates)
+    expect_rows(members.by.desk.rows().with_prefix(team), mates)
     expect members.by.desk.get((team, 5)) == mates.first_where(row => row.record.desk == 5)
   }
 }

@@ -1,13 +1,15 @@
 // Narrows, reverses and reads a range in any order, and does the same to a list by filtering it.
 
-import multiindex { Collection, Grouped, Id, Range, ascending, descending, pairwise }
+import multiindex { Collection, Grouped, Id, Range, ThreeParts, ascending, descending }
 
 // A stored number is from 1 to 4, so a bound can also be outside them all.
 type Stored = Int where 1 <= it <= 4
 type Number = Int where 0 <= it <= 5
-type Key = (Int, Int)
+type Bound = (Number, Number, Bool)
+type Key = (Int, Int, Bool)
+type Parts = ThreeParts<Int, Int, Bool>
 
-data Indexes { pair: Grouped<Key, Key> }
+data Indexes { key: Grouped<Key, Key, Parts> }
 
 fn itself(key: Key) -> Key { key }
 
@@ -15,30 +17,32 @@ fn itself(key: Key) -> Key { key }
 fn by_halves(a: Int, b: Int) -> Bool { a / 2 < b / 2 }
 
 // A key's place in the index's order.
-fn rank(key: Key) -> Int { key.0 / 2 * 10 - key.1 }
+fn rank(key: Key) -> Int {
+  key.0 / 2 * 100 - key.1 * 10 + if key.2 { 1 } else { 0 }
+}
 
 type Step =
-  | after(Number, Number)
-  | at_or_after(Number, Number)
-  | before(Number, Number)
-  | at_or_before(Number, Number)
+  | after(Bound)
+  | at_or_after(Bound)
+  | before(Bound)
+  | at_or_before(Bound)
   | first_part(Number)
-  | both_parts(Number, Number)
-  | no_part
+  | two_parts(Number, Number)
+  | stay
   | reverse
   | read_one
 
-fn range_after(take range: Range<Key, Key>, step: Step) -> Range<Key, Key> {
+fn range_after(take range: Range<Key, Key, Parts>, step: Step) -> Range<Key, Key, Parts> {
   from range
 
   match step {
-    :after(a, b) => range.after((a, b))
-    :at_or_after(a, b) => range.at_or_after((a, b))
-    :before(a, b) => range.before((a, b))
-    :at_or_before(a, b) => range.at_or_before((a, b))
-    :first_part(a) => range.with_prefix(key => (a, key.1))
-    :both_parts(a, b) => range.with_prefix(_ => (a, b))
-    :no_part => range.with_prefix(key => key)
+    :after(bound) => range.after(bound)
+    :at_or_after(bound) => range.at_or_after(bound)
+    :before(bound) => range.before(bound)
+    :at_or_before(bound) => range.at_or_before(bound)
+    :first_part(a) => range.with_prefix(a)
+    :two_parts(a, b) => range.with_prefix_of_two(a, b)
+    :stay => range
     :reverse => range.reversed()
     :read_one => {
       var rest = range
@@ -52,28 +56,28 @@ data Line { id: Id<Key>, key: Key }
 
 fn list_after(lines: [Line], step: Step) -> List<Line> {
   match step {
-    :after(a, b) => lines.filter(line => rank(line.key) > rank((a, b)))
-    :at_or_after(a, b) => lines.filter(line => rank(line.key) >= rank((a, b)))
-    :before(a, b) => lines.filter(line => rank(line.key) < rank((a, b)))
-    :at_or_before(a, b) => lines.filter(line => rank(line.key) <= rank((a, b)))
+    :after(bound) => lines.filter(line => rank(line.key) > rank(bound))
+    :at_or_after(bound) => lines.filter(line => rank(line.key) >= rank(bound))
+    :before(bound) => lines.filter(line => rank(line.key) < rank(bound))
+    :at_or_before(bound) => lines.filter(line => rank(line.key) <= rank(bound))
     :first_part(a) => lines.filter(line => line.key.0 / 2 == a / 2)
-    :both_parts(a, b) => lines.filter(line => rank(line.key) == rank((a, b)))
-    :no_part => copy lines
+    :two_parts(a, b) => lines.filter(line => line.key.0 / 2 == a / 2 and line.key.1 == b)
+    :stay => copy lines
     :reverse => lines.reversed()
     :read_one => copy lines[min(1, lines.size)..]
   }
 }
 
 fn expect_agreement(keys: [Key], steps: [Step]) {
-  var pairs = Collection<Key, Indexes>.new(Indexes {
-    pair: Grouped.new(itself, pairwise(_, _, by_halves, descending)),
+  var stored = Collection<Key, Indexes>.new(Indexes {
+    key: Grouped.compound(itself, ThreeParts(by_halves, descending, ascending)),
   })
 
   var lines = List<Line>()
-  for key in keys { lines.push(Line { id: pairs.insert(key), key }) }
+  for key in keys { lines.push(Line { id: stored.insert(key), key }) }
   lines.sort_by(line => rank(line.key))
 
-  var range = pairs.by.pair.rows()
+  var range = stored.by.key.rows()
   for step in steps {
     range = range_after(range, step)
     lines = list_after(lines, step)
@@ -84,19 +88,23 @@ fn expect_agreement(keys: [Key], steps: [Step]) {
   }
 }
 
-test "any chain of steps agrees with a list" (keys: List<(Stored, Stored)>, steps: List<Step>) {
-  expect_agreement(keys.map(((a, b)) => (Int(a), Int(b))), steps)
+test "any chain of steps agrees with a list" (
+  keys: List<(Stored, Stored, Bool)>,
+  steps: List<Step>,
+) {
+  expect_agreement(keys.map(((a, b, c)) => (Int(a), Int(b), c)), steps)
 }
 
 // A generated chain often empties its range early, so this tries each pair on a full one.
 test "every pair of steps agrees with a list, in either direction" {
-  var steps: List<Step> = [:no_part, :read_one]
+  var steps: List<Step> = [:stay, :read_one]
   for a in [0, 2, 4] {
-    steps += [:first_part(a), :both_parts(a, 2), :after(a, 2), :at_or_after(a, 2)]
-    steps += [:before(a, 2), :at_or_before(a, 2)]
+    bound: Bound = (a, 2, false)
+    steps += [:first_part(a), :two_parts(a, 2), :after(bound), :at_or_after(bound)]
+    steps += [:before(bound), :at_or_before(bound)]
   }
 
-  keys = List.filled_by(16, n => (1 + n % 4, 1 + n / 4))
-  direction: Step = each(:no_part, :reverse)
+  keys = List.filled_by(32, n => (1 + n % 4, 1 + n / 4 % 4, n < 16))
+  direction: Step = each(:stay, :reverse)
   expect_agreement(keys, [direction, each(steps), each(steps)])
 }

@@ -1,6 +1,6 @@
 // Lookups by prefix, on rows that are chosen to mislead them.
 
-import multiindex { Collection, Grouped, Range, ascending }
+import multiindex { Collection, Grouped, Range, TwoParts, ascending }
 
 data ByKey<K: Owned, P: Owned> { key: Grouped<K, K, P> }
 
@@ -16,27 +16,49 @@ fn stored<K: Owned + Copy, P: Owned>(
   records
 }
 
+fn ids<K: Owned, P: Owned>(range: Range<K, K, P>) -> List<Int> { range.map(row => Int(row.id)) }
+
 fn one_to_forty() -> List<Int> { List.filled_by(40, n => n + 1) }
 
-// Each is a worker and a day.
-fn shifts() -> List<(Int, Int)> {
+// A worker and a day.
+type Shift = (Int, Int)
+
+fn shifts() -> List<Shift> {
   one_to_forty().map(day => (if day == 20 { 8 } else { 7 }, day))
 }
 
-fn day_first(a: (Int, Int), b: (Int, Int)) -> Bool { (a.1, a.0) < (b.1, b.0) }
+fn day_first(a: Shift, b: Shift) -> Bool { (a.1, a.0) < (b.1, b.0) }
 
 test "a worker's shifts leave out another's in their midst" {
-  rota = stored(Grouped<(Int, Int), (Int, Int)>.new(itself, day_first), shifts())
-  expect rota.by.key.rows().with_prefix(key => (7, key.1)).size() == 39
+  rota = stored(
+    Grouped<Shift, Shift, TwoParts<Int, Int>>.compound(itself, TwoParts(ascending, ascending)),
+    shifts(),
+  )
+  all = rota.by.key.rows()
+  expect all.with_prefix(7).map(row => row.record.1) == one_to_forty().filter(day => day != 20)
+  expect all.with_prefix(8).map(row => row.record.1) == [20]
+  expect all.with_prefix(9).is_empty()
 }
 
-// Each is a name and a version.
-fn files() -> List<(Text, Int)> {
+// test/misuse.sh shows that a prefix doesn't compile here.
+test "an index with an ordering of the whole key keeps its other lookups" {
+  rota = stored(Grouped<Shift, Shift>.new(itself, day_first), shifts())
+  expect ids(rota.by.key.group((8, 20))) == [20]
+  expect ids(rota.by.key.rows().after((7, 19)).before((7, 22))) == [20, 21]
+}
+
+// A name and a version.
+type File = (Text, Int)
+
+fn files() -> List<File> {
   one_to_forty().map(n => ("{n.zero_pad(2)}.{if n == 7 { "png" } else { "txt" }}", n))
 }
 
 test "a file is found only if its name matches" {
-  folder = stored(Grouped<(Text, Int), (Text, Int)>.new(itself, ascending), files())
-  expect folder.by.key.rows().with_prefix(key => (key.0.replace(".png", ".txt"), key.1)).size()
-    == 39
+  folder = stored(
+    Grouped<File, File, TwoParts<Text, Int>>.compound(itself, TwoParts(ascending, ascending)),
+    files(),
+  )
+  expect folder.by.key.rows().with_prefix("07.png").map(row => row.record.1) == [7]
+  expect folder.by.key.rows().with_prefix(each("07", "07.txt", "")).is_empty()
 }

@@ -2,26 +2,29 @@
 // its own result, so that a call can't pass for cheap by doing nothing.
 
 import multiindex { Change, Collection, Conflict, Grouped, Id, Missing, Unique }
-import multiindex { ascending, descending, pairwise }
+import multiindex { FourParts, ThreeParts, TwoParts, ascending, descending }
 import random
 
 data Ticket { seat: Int, is_used: Bool = false }
 
-// Its rule stops `with_prefix` from mixing the fields of two keys.
 data Span { first: Int, last: Int } where first < last
-data Spot { aisle: Int, seats: Span }
 
 Span is Ordered
-Spot is Ordered
 
 data Indexes {
   seat: Unique<Ticket, Int>,
-  is_used: Grouped<Ticket, Bool>,           // One group has every record.
-  aisle: Unique<Ticket, (Int, Int)>,        // Each prefix has half of them.
-  place: Unique<Ticket, (Bool, Int, Int)>,  // Every key has the same first part.
-  spot: Unique<Ticket, Spot>,               // Its key is a record.
-  span: Unique<Ticket, Span>,               // So is this, and it has a rule.
-  unused_seat: Grouped<Ticket, Int>,        // It's partial, and each group has one record.
+  is_used: Grouped<Ticket, Bool>,     // One group has every record.
+  unused_seat: Grouped<Ticket, Int>,  // It's partial, and each group has one record.
+
+  // Each prefix has half of the records.
+  aisle: Unique<Ticket, (Int, Int), TwoParts<Int, Int>>,
+
+  // Every key has the same first part.
+  place: Unique<Ticket, (Bool, Int, Int), ThreeParts<Bool, Int, Int>>,
+
+  // In each of these, one part is a record that has a rule.
+  spot: Unique<Ticket, (Int, Span), TwoParts<Int, Span>>,
+  span: Unique<Ticket, (Span, Int), TwoParts<Span, Int>>,
 }
 
 type Tickets = Collection<Ticket, Indexes>
@@ -31,7 +34,8 @@ fn is_used(ticket: Ticket) -> Bool { ticket.is_used }
 fn aisle_and_seat(ticket: Ticket) -> (Int, Int) { (ticket.seat % 2, ticket.seat) }
 fn place_of(ticket: Ticket) -> (Bool, Int, Int) { (ticket.is_used, ticket.seat % 2, ticket.seat) }
 fn span_of(ticket: Ticket) -> Span { Span { first: ticket.seat, last: ticket.seat + 1 } }
-fn spot_of(ticket: Ticket) -> Spot { Spot { aisle: ticket.seat % 2, seats: span_of(ticket) } }
+fn aisle_and_span(ticket: Ticket) -> (Int, Span) { (ticket.seat % 2, span_of(ticket)) }
+fn span_and_seat(ticket: Ticket) -> (Span, Int) { (span_of(ticket), ticket.seat) }
 
 fn unused_seat(ticket: Ticket) -> Int? {
   if ticket.is_used { none } else { ticket.seat }
@@ -52,10 +56,10 @@ fn sold(size: Size, arrival: Arrival) -> Tickets {
   var tickets = Tickets.new(Indexes {
     seat: Unique.new(seat_of, ascending),
     is_used: Grouped.new(is_used, ascending),
-    aisle: Unique.new(aisle_and_seat, pairwise(_, _, ascending, descending)),
-    place: Unique.new(place_of, ascending),
-    spot: Unique.new(spot_of, ascending),
-    span: Unique.new(span_of, ascending),
+    aisle: Unique.compound(aisle_and_seat, TwoParts(ascending, descending)),
+    place: Unique.compound(place_of, ThreeParts(ascending, ascending, ascending)),
+    spot: Unique.compound(aisle_and_span, TwoParts(ascending, ascending)),
+    span: Unique.compound(span_and_seat, TwoParts(ascending, ascending)),
     unused_seat: Grouped.partial(unused_seat, descending),
   })
 
@@ -128,20 +132,20 @@ fn make_about(edit tickets: Tickets, call: Call, id: Id<Ticket>, free_seat: Int)
       expect all.before(ticket.seat).size() + all.after(ticket.seat).size() == size - 1
     }
     :prefix => {
-      aisle = tickets.by.aisle.rows().with_prefix(key => (ticket.seat % 2, key.1))
+      aisle = tickets.by.aisle.rows().with_prefix(ticket.seat % 2)
       expect aisle.size() == size / 2
     }
     :long_prefix => {
-      aisle = tickets.by.place.rows().with_prefix(key => (false, ticket.seat % 2, key.2))
+      aisle = tickets.by.place.rows().with_prefix_of_two(false, ticket.seat % 2)
       expect aisle.size() == size / 2
     }
     :shared_prefix => {
-      expect tickets.by.place.rows().with_prefix(key => (false, key.1, key.2)).size() == size
+      expect tickets.by.place.rows().with_prefix(false).size() == size
     }
     :record_prefix => {
-      aisle = tickets.by.spot.rows().with_prefix(spot => Spot { ..spot, aisle: ticket.seat % 2 })
+      aisle = tickets.by.spot.rows().with_prefix(ticket.seat % 2)
       expect aisle.size() == size / 2
-      expect tickets.by.span.rows().with_prefix(span => Span { ..span, first: 0 }).size() == 1
+      expect tickets.by.span.rows().with_prefix(span_of(ticket)).size() == 1
     }
     :first_rows => {
       var rows = tickets.by.seat.rows().reversed()
@@ -170,8 +174,8 @@ test "each call that's measured does its job" {
 data Task { org: Int, due: Int, is_done: Bool = false }
 
 data TaskIndexes {
-  flag_last: Grouped<Task, (Int, Int, Bool)>,
-  flag_between: Grouped<Task, (Int, Bool, Int)>,
+  flag_last: Grouped<Task, (Int, Int, Bool), ThreeParts<Int, Int, Bool>>,
+  flag_between: Grouped<Task, (Int, Bool, Int), ThreeParts<Int, Bool, Int>>,
 }
 
 type Tasks = Collection<Task, TaskIndexes>
@@ -182,8 +186,8 @@ fn flag_between(task: Task) -> (Int, Bool, Int) { (task.org, task.is_done, task.
 // Returns tasks in four orgs, none of which is done.
 fn planned(size: Size) -> Tasks {
   var tasks = Tasks.new(TaskIndexes {
-    flag_last: Grouped.new(flag_last, ascending),
-    flag_between: Grouped.new(flag_between, ascending),
+    flag_last: Grouped.compound(flag_last, ThreeParts(ascending, ascending, ascending)),
+    flag_between: Grouped.compound(flag_between, ThreeParts(ascending, ascending, ascending)),
   })
 
   for n in 0..size {
@@ -198,10 +202,10 @@ type Search = org | org_and_due | org_before_flag | org_and_flag
 fn count_tasks(tasks: Tasks, search: Search) -> Size {
   (last, between) = (tasks.by.flag_last.rows(), tasks.by.flag_between.rows())
   count = match search {
-    :org => last.with_prefix(key => (2, key.1, key.2)).size()
-    :org_and_due => last.with_prefix(key => (2, 0, key.2)).size()
-    :org_before_flag => between.with_prefix(key => (2, key.1, key.2)).size()
-    :org_and_flag => between.with_prefix(key => (2, false, key.2)).size()
+    :org => last.with_prefix(2).size()
+    :org_and_due => last.with_prefix_of_two(2, 0).size()
+    :org_before_flag => between.with_prefix(2).size()
+    :org_and_flag => between.with_prefix_of_two(2, false).size()
   }
 
   // Task 730 is org 2's first that's due on day 0, and there's another every 4 * 365.
@@ -218,9 +222,9 @@ test "100,000 tasks are counted by a prefix" {
 type Digits = (Int, Int, Int, Int)
 
 data DigitIndexes {
-  two: Grouped<Digits, (Int, Int)>,
-  three: Grouped<Digits, (Int, Int, Int)>,
-  four: Grouped<Digits, Digits>,
+  two: Grouped<Digits, (Int, Int), TwoParts<Int, Int>>,
+  three: Grouped<Digits, (Int, Int, Int), ThreeParts<Int, Int, Int>>,
+  four: Grouped<Digits, Digits, FourParts<Int, Int, Int, Int>>,
 }
 
 type Numbers = Collection<Digits, DigitIndexes>
@@ -232,9 +236,9 @@ fn all_four(digits: Digits) -> Digits { digits }
 // Each of the four bits of `varied` says whether that part runs from 0 to 2, or is always 1.
 fn counted(size: Size, varied: Int) -> Numbers {
   var numbers = Numbers.new(DigitIndexes {
-    two: Grouped.new(first_two, ascending),
-    three: Grouped.new(first_three, ascending),
-    four: Grouped.new(all_four, ascending),
+    two: Grouped.compound(first_two, TwoParts(ascending, ascending)),
+    three: Grouped.compound(first_three, ThreeParts(ascending, ascending, ascending)),
+    four: Grouped.compound(all_four, FourParts(ascending, ascending, ascending, ascending)),
   })
 
   for n in 0..size {
@@ -252,12 +256,12 @@ type Prefix = one_of_two | one_of_three | two_of_three | one_of_four | two_of_fo
 fn count_ones(numbers: Numbers, prefix: Prefix) {
   (two, three, four) = (numbers.by.two.rows(), numbers.by.three.rows(), numbers.by.four.rows())
   count = match prefix {
-    :one_of_two => two.with_prefix(key => (1, key.1)).size()
-    :one_of_three => three.with_prefix(key => (1, key.1, key.2)).size()
-    :two_of_three => three.with_prefix(key => (1, 1, key.2)).size()
-    :one_of_four => four.with_prefix(key => (1, key.1, key.2, key.3)).size()
-    :two_of_four => four.with_prefix(key => (1, 1, key.2, key.3)).size()
-    :three_of_four => four.with_prefix(key => (1, 1, 1, key.3)).size()
+    :one_of_two => two.with_prefix(1).size()
+    :one_of_three => three.with_prefix(1).size()
+    :two_of_three => three.with_prefix_of_two(1, 1).size()
+    :one_of_four => four.with_prefix(1).size()
+    :two_of_four => four.with_prefix_of_two(1, 1).size()
+    :three_of_four => four.with_prefix_of_three(1, 1, 1).size()
   }
 
   // The matches grow with the collection, so visiting them would show.
