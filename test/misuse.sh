@@ -7,14 +7,18 @@ mkdir -p tmp
 # Checks a small program that has this line in its main.
 check() {
   cat > tmp/misuse.stet <<PROGRAM
-import multiindex { Collection, TwoParts, Unique, ascending }
+import multiindex { Collection, ThreeParts, TwoParts, Unique, ascending }
 
 data Piece { square: Int }
 data Indexes { square: Unique<Piece, Int> }
 data OtherIndexes { size: Unique<Text, Int> }
 
 type File = (Text, Int)
-data FileIndexes { whole: Unique<File, File>, two: Unique<File, File, TwoParts<Text, Int>> }
+data FileIndexes {
+  whole: Unique<File, File>,
+  two: Unique<File, File, TwoParts<Text, Int>>,
+  three: Unique<File, (Text, Int, Int), ThreeParts<Text, Int, Int>>,
+}
 
 fn square_of(piece: Piece) -> Int { piece.square }
 fn any_square(_piece: Piece) -> Int { Random.below(64) }
@@ -22,12 +26,14 @@ fn any_order(_a: Int, _b: Int) -> Bool { Random.below(2) == 0 }
 fn size_of(name: Text) -> Int { name.size }
 fn indexes() -> Indexes { Indexes { square: Unique.new(square_of, ascending) } }
 fn itself(file: File) -> File { file }
+fn with_size(file: File) -> (Text, Int, Int) { (file.0, file.1, file.0.size) }
 fn version_first(a: File, b: File) -> Bool { (a.1, a.0) < (b.1, b.0) }
 
 fn main() {
   files = Collection<File, FileIndexes>.new(FileIndexes {
     whole: Unique.new(itself, version_first),
     two: Unique.compound(itself, TwoParts(ascending, ascending)),
+    three: Unique.compound(with_size, ThreeParts(ascending, ascending, ascending)),
   })
 
   var board = Collection<Piece, Indexes>.new(indexes())
@@ -49,7 +55,8 @@ expect_refusal() {
   if check "$2" || ! grep -q "error: $1:" tmp/misuse.txt; then fail "No $1 error for: $2"; fi
 }
 
-check '_ = (board.by.square.get(1), files.by.two.get(("a", 1)))' || fail "The program without a mistake was refused."
+check '_ = (board.by.square.get(1), files.by.two.rows().with_prefix("a"))' ||
+  fail "The program without a mistake was refused."
 
 expect_refusal effect-not-allowed '_ = Indexes { square: Unique.new(any_square, ascending) }'
 expect_refusal effect-not-allowed '_ = Indexes { square: Unique.new(square_of, any_order) }'
@@ -63,7 +70,14 @@ expect_refusal borrow-conflict 'for row in board.rows() { _ = board.remove(row.i
 # A search finds what a scan would only if the matches are consecutive. So a prefix has to be values
 # of the first parts, in an index that's known to compare those first.
 expect_refusal type-mismatch '_ = files.by.two.rows().with_prefix(key => ("a", key.1))'
+expect_refusal type-mismatch \
+  '_ = files.by.two.rows().with_prefix(key => (key.0.replace(".png", ".txt"), key.1))'
+expect_refusal type-mismatch '_ = files.by.two.rows().with_prefix(7)'
+expect_refusal type-mismatch '_ = files.by.three.rows().with_prefix_of_two("a", "b")'
+expect_refusal unmet-trait '_ = files.by.two.rows().with_prefix_of_two("a", 1)'
+expect_refusal unmet-trait '_ = files.by.three.rows().with_prefix_of_three("a", 1, 1)'
 expect_refusal unmet-trait '_ = files.by.whole.rows().with_prefix(key => ("a", key.1))'
+expect_refusal unmet-trait '_ = files.by.whole.rows().with_prefix("a")'
 expect_refusal unmet-trait '_ = FileIndexes { ..files.by, two: Unique.new(itself, version_first) }'
 
 rm tmp/misuse.stet tmp/misuse.txt

@@ -92,9 +92,25 @@ fn expect_lookups_match_scans(stored: Stored, lines: [Line], sought: Digits, ord
   expect ids(stored.by.two.group((a, b))) == scan(lines, 2, ranks[..2])
   expect ids(stored.by.three.group((a, b, c))) == scan(lines, 3, ranks[..3])
   expect stored.by.four.get(sought).map(row => Int(row.id)) == scan(lines, 4, ranks).first()
+
+  expect ids(two.with_prefix(a)) == scan(lines, 2, ranks[..1])
+  expect ids(three.with_prefix(a)) == scan(lines, 3, ranks[..1])
+  expect ids(three.with_prefix_of_two(a, b)) == scan(lines, 3, ranks[..2])
+  expect ids(four.with_prefix(a)) == scan(lines, 4, ranks[..1])
+  expect ids(four.with_prefix_of_two(a, b)) == scan(lines, 4, ranks[..2])
+  expect ids(four.with_prefix_of_three(a, b, c)) == scan(lines, 4, ranks[..3])
+  expect ids(four.reversed().with_prefix_of_three(a, b, c).with_prefix(a))
+    == scan(lines, 4, ranks[..3]).reversed()
 }
 
 test "lookups agree with a scan" (records: List<Digits>, orders: Orders, sought: Digits) {
   (stored, lines) = stored_both_ways(records, orders)
   for digits in records + [sought] { expect_lookups_match_scans(stored, lines, digits, orders) }
+}
+
+// Generated keys seldom agree on three parts, so this stores every key.
+test "so do those in a full index" (orders: Orders, sought: Digits) {
+  records = List<Digits>.filled_by(256, n => (n % 4, n / 64, n / 4 % 4, n / 16 % 4))
+  (stored, lines) = stored_both_ways(records, orders)
+  expect_lookups_match_scans(stored, lines, sought, orders)
 }

@@ -1,6 +1,10 @@
-// Lookups by prefix, on rows that are chosen to mislead them.
+// Examples of lookups by prefix. parts.tests and narrowing.tests compare generated ones with a
+// scan.
 
-import multiindex { Collection, Grouped, Range, TwoParts, ascending }
+import multiindex {
+  Collection, Conflict, FourParts, Grouped, Id, Range, ThreeParts, TwoParts, Unique,
+}
+import multiindex { ascending, descending }
 
 data ByKey<K: Owned, P: Owned> { key: Grouped<K, K, P> }
 
@@ -16,7 +20,9 @@ fn stored<K: Owned + Copy, P: Owned>(
   records
 }
 
-fn ids<K: Owned, P: Owned>(range: Range<K, K, P>) -> List<Int> { range.map(row => Int(row.id)) }
+fn ids<R: Owned, K: Owned, P: Owned>(range: Range<R, K, P>) -> List<Int> {
+  range.map(row => Int(row.id))
+}
 
 fn one_to_forty() -> List<Int> { List.filled_by(40, n => n + 1) }
 
@@ -61,4 +67,114 @@ test "a file is found only if its name matches" {
   )
   expect folder.by.key.rows().with_prefix("07.png").map(row => row.record.1) == [7]
   expect folder.by.key.rows().with_prefix(each("07", "07.txt", "")).is_empty()
+}
+
+// A team and its points.
+type Score = (Text, Int)
+
+fn ignoring_case(a: Text, b: Text) -> Bool { a.lower_ascii() < b.lower_ascii() }
+
+test "a prefix matches by its part's ordering, and combines with other steps in any order" {
+  scores = stored(
+    Grouped<Score, Score, TwoParts<Text, Int>>.compound(
+      itself,
+      TwoParts(ignoring_case, descending),
+    ),
+    [("Red", 5), ("blue", 9), ("RED", 9), ("red", 5)],
+  )
+
+  all = scores.by.key.rows()
+  red = all.with_prefix("rEd")
+  expect ids(red) == [3, 1, 4]
+  expect ids(red.reversed()) == [4, 1, 3] and ids(all.reversed().with_prefix("rEd")) == [4, 1, 3]
+  expect ids(red.after(("red", 9))) == [1, 4]
+  expect ids(all.after(("red", 9)).with_prefix("rEd")) == [1, 4]
+  expect red.after(("red", 9)).with_prefix("blue").is_empty()
+  expect ids(scores.by.key.group(("RED", 5)).with_prefix("red")) == [1, 4]
+}
+
+type Place = (Int, Int, Int)
+
+data Person { place: Place, is_active: Bool = true }
+data ByPlace { place: Unique<Person, Place, ThreeParts<Int, Int, Int>> }
+
+fn active_place(person: Person) -> Place? {
+  if person.is_active { person.place } else { none }
+}
+
+test "a prefix of a partial unique index follows the edits that are accepted" {
+  var people = Collection<Person, ByPlace>.new(ByPlace {
+    place: Unique.partial_compound(active_place, ThreeParts(ascending, ascending, ascending)),
+  })
+
+  for place in [(1, 1, 1), (1, 1, 2), (1, 2, 1)] { _ = people.insert(Person { place }) }
+  idle = people.insert(Person { place: (1, 1, 1), is_active: false })
+  expect ids(people.by.place.rows().with_prefix_of_two(1, 1)) == [1, 2]
+
+  expect people.update(idle, person => person.is_active = true) fails Conflict(conflict)
+    and conflict.first.id == Id<Person>(1)
+    and conflict.second.id == Id<Person>(4)
+  expect ids(people.by.place.rows().with_prefix_of_two(1, 1)) == [1, 2]
+
+  _ = people.apply([
+    :replace(Id(2), Person { place: (1, 2, 1) }),
+    :replace(Id(3), Person { place: (1, 1, 2) }),
+  ])
+  expect ids(people.by.place.rows().with_prefix_of_two(1, 1)) == [1, 3]
+  expect ids(people.by.place.rows().with_prefix(1)) == [1, 3, 2]
+}
+
+type Four = (Int, Int, Int, Int)
+
+test "a key of four parts has prefixes of one, two and three" {
+  index = Grouped<Four, Four, FourParts<Int, Int, Int, Int>>.compound(
+    itself,
+    FourParts(ascending, ascending, descending, ascending),
+  )
+
+  empty = stored(index, [])
+  expect empty.by.key.rows().with_prefix(1).is_empty()
+  expect empty.by.key.rows().with_prefix_of_two(1, 1).is_empty()
+  expect empty.by.key.rows().with_prefix_of_three(1, 1, 2).is_empty()
+
+  numbers = stored(index, [(1, 1, 1, 1), (1, 1, 2, 2), (1, 1, 2, 1), (1, 2, 2, 1)])
+  all = numbers.by.key.rows()
+  expect ids(all.with_prefix(1)) == [3, 2, 1, 4]
+  expect ids(all.with_prefix_of_two(1, 1)) == [3, 2, 1]
+  expect ids(all.with_prefix_of_three(1, 1, 2)) == [3, 2]
+}
+
+type Nested = ((Int, Int), Int?, Text)
+
+fn none_first(a: Int?, b: Int?) -> Bool {
+  b is some(later) and (a is none or a is some(earlier) and earlier < later)
+}
+
+test "a part that's a tuple or an optional is matched whole" {
+  index = Grouped<Nested, Nested, ThreeParts<(Int, Int), Int?, Text>>.compound(
+    itself,
+    ThreeParts(ascending, none_first, ascending),
+  )
+
+  nested = stored(index, [((1, 1), 5, "a"), ((1, 2), none, "b"), ((1, 1), none, "c")])
+  expect ids(nested.by.key.rows().with_prefix((1, 1))) == [3, 1]
+  expect ids(nested.by.key.rows().with_prefix_of_two((1, 1), none)) == [3]
+}
+
+// It panics on any number but those that are given.
+fn only_among(a: Int, b: Int, known: [Int]) -> Bool {
+  if not known.has(a) or not known.has(b) { panic("an ordering was given a value from elsewhere") }
+  a < b
+}
+
+test "an ordering is given only its own part of a key or of the prefix" {
+  index = Grouped<Place, Place, ThreeParts<Int, Int, Int>>.compound(
+    itself,
+    ThreeParts(only_among(_, _, [1, 2, 3]), only_among(_, _, [4, 5, 6]), only_among(_, _, [7])),
+  )
+
+  places = stored(index, [(1, 4, 7), (1, 6, 7), (3, 4, 7), (3, 6, 7)])
+  (a, b) = (each(1, 2, 3), each(4, 5, 6))
+  expect places.by.key.rows().with_prefix_of_two(a, b).size()
+    == if a == 2 or b == 5 { 0 } else { 1 }
 }
