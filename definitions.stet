@@ -115,8 +115,26 @@ spec fn has_third<K, P: FourOrMoreParts<K>>(parts: P, key: K, value: P.Third) ->
   not parts.third_is_before(key, value) and not parts.third_is_after(key, value)
 }
 
+spec fn share_first<K, P: TwoOrMoreParts<K>>(parts: P, a: K, b: K) -> Bool {
+  any value: P.First { has_first(parts, a, value) and has_first(parts, b, value) }
+}
+
+spec fn share_first_two<K, P: ThreeOrMoreParts<K>>(parts: P, a: K, b: K) -> Bool {
+  share_first(parts, a, b)
+    and any value: P.Second { has_second(parts, a, value) and has_second(parts, b, value) }
+}
+
 // Whether a range includes the entry at this position in its index.
 spec fn Range.covers(self, at: Int) -> Bool { @start <= at < @end }
+
+// Whether a range's keys that pass a test come before all those that don't, in the index's order.
+spec fn Range.is_split_by(self, passes: fn(K) -> Bool) -> Bool {
+  every j in @start..@end {
+    every i in @start..j {
+      passes(@rows.items()[i].key) or not passes(@rows.items()[j].key)
+    }
+  }
+}
 
 // Whether a range includes the record that has this id.
 pub spec fn Range.includes(self, id: Id<R>) -> Bool {

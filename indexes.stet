@@ -57,7 +57,7 @@ pub fn Unique.partial_compound<R, K, P: TwoOrMoreParts<K>>(
   take key_of: fn(R) -> K?,
   take parts: P,
 ) -> Unique<R, K, P> {
-  Unique { key_of, sorted: SortedRows.by_parts(parts) }
+  Unique { key_of, sorted: SortedRows.new(parts.ordering(), parts) }
 }
 
 pub fn Unique.get(self, key: K) -> read Row<R>? {
@@ -240,7 +240,7 @@ pub fn Grouped.partial_compound<R, K, P: TwoOrMoreParts<K>>(
   take key_of: fn(R) -> K?,
   take parts: P,
 ) -> Grouped<R, K, P> {
-  Grouped { key_of, sorted: SortedRows.by_parts(parts) }
+  Grouped { key_of, sorted: SortedRows.new(parts.ordering(), parts) }
 }
 
 // Returns the rows that have this key, in the order that their records were inserted.

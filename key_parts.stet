@@ -54,6 +54,8 @@ pub WholeKey is NoParts {
   fn new() -> WholeKey { WholeKey {} }
 }
 
+type Precedes<K> = fn(K, K) -> Bool
+
 // The orderings of a key of type K. The members are internal, so that no other package can add a
 // type that doesn't compare the parts from left to right.
 pub trait TwoOrMoreParts<K>: Owned + Copy + Equal {
@@ -64,9 +66,21 @@ pub trait TwoOrMoreParts<K>: Owned + Copy + Equal {
   internal spec are_lawful(self) -> Bool
   internal precedes(self, a: K, b: K) -> Bool uses nothing
 
-  // These compare one part of a key with a value, by that part's ordering.
+  // Returns `precedes` as a function to store. Each type does that for itself, since the prover
+  // can't follow one that's stored by code that's generic in this trait.
+  internal ordering(self) -> Precedes<K> uses nothing
+
+  // These compare one part of a key with a value, by that part's ordering. Their claims say that
+  // the keys that come before the value are at one end, and those that come after it at the other.
   internal first_is_before(self, key: K, value: Self.First) -> Bool uses nothing
+    claim if @are_lawful() and result {
+      every other: K { @precedes(key, other) or @first_is_before(other, value) }
+    }
+
   internal first_is_after(self, key: K, value: Self.First) -> Bool uses nothing
+    claim if @are_lawful() and result {
+      every other: K { @precedes(other, key) or @first_is_after(other, value) }
+    }
 }
 
 pub trait ThreeOrMoreParts<K>: TwoOrMoreParts<K> {
@@ -75,7 +89,18 @@ pub trait ThreeOrMoreParts<K>: TwoOrMoreParts<K> {
   type Second
 
   internal second_is_before(self, key: K, value: Self.Second) -> Bool uses nothing
+    claim every other: K {
+      if result and @are_lawful() and share_first(self, key, other) {
+        @precedes(key, other) or @second_is_before(other, value)
+      }
+    }
+
   internal second_is_after(self, key: K, value: Self.Second) -> Bool uses nothing
+    claim every other: K {
+      if result and @are_lawful() and share_first(self, key, other) {
+        @precedes(other, key) or @second_is_after(other, value)
+      }
+    }
 }
 
 pub trait FourOrMoreParts<K>: ThreeOrMoreParts<K> {
@@ -84,11 +109,24 @@ pub trait FourOrMoreParts<K>: ThreeOrMoreParts<K> {
   type Third
 
   internal third_is_before(self, key: K, value: Self.Third) -> Bool uses nothing
+    claim every other: K {
+      if result and @are_lawful() and share_first_two(self, key, other) {
+        @precedes(key, other) or @third_is_before(other, value)
+      }
+    }
+
   internal third_is_after(self, key: K, value: Self.Third) -> Bool uses nothing
+    claim every other: K {
+      if result and @are_lawful() and share_first_two(self, key, other) {
+        @precedes(other, key) or @third_is_after(other, value)
+      }
+    }
 }
 
 pub TwoParts<A, B> is TwoOrMoreParts<(A, B)> {
   spec fn are_lawful(self) -> Bool { is_lawful(@first) and is_lawful(@second) }
+
+  fn ordering(self) -> Precedes<(A, B)> { precedes_by_parts(_, _, self) }
 
   fn precedes(self, a: (A, B), b: (A, B)) -> Bool {
     decided_by(@first, a.0, b.0) else @second(a.1, b.1)
@@ -102,6 +140,8 @@ pub ThreeParts<A, B, C> is TwoOrMoreParts<(A, B, C)>, ThreeOrMoreParts<(A, B, C)
   spec fn are_lawful(self) -> Bool {
     is_lawful(@first) and is_lawful(@second) and is_lawful(@third)
   }
+
+  fn ordering(self) -> Precedes<(A, B, C)> { precedes_by_parts(_, _, self) }
 
   fn precedes(self, a: (A, B, C), b: (A, B, C)) -> Bool {
     decided_by(@first, a.0, b.0) else decided_by(@second, a.1, b.1) else @third(a.2, b.2)
@@ -119,6 +159,8 @@ pub FourParts<A, B, C, D> is TwoOrMoreParts<(A, B, C, D)>,
   spec fn are_lawful(self) -> Bool {
     is_lawful(@first) and is_lawful(@second) and is_lawful(@third) and is_lawful(@fourth)
   }
+
+  fn ordering(self) -> Precedes<(A, B, C, D)> { precedes_by_parts(_, _, self) }
 
   fn precedes(self, a: (A, B, C, D), b: (A, B, C, D)) -> Bool {
     decided_by(@first, a.0, b.0)

@@ -58,7 +58,23 @@ pub fn Range.with_prefix_of_three<R, K, P: FourOrMoreParts<K>>(
     })
   }
 
-  @with_prefix_of_two(first, second).trimmed(
+  wider = @with_prefix_of_two(first, second)
+  spec is_sorted = @rows.goes_by_parts() and @rows.is_valid()
+  prove if is_sorted {
+    every i in wider.start..wider.end, j in wider.start..wider.end {
+      share_first_two(@rows.parts, @rows.items()[i].key, @rows.items()[j].key)
+    }
+  }
+
+  prove if is_sorted {
+    wider.is_split_by(key => @rows.parts.third_is_before(key, third))
+  }
+
+  prove if is_sorted {
+    wider.is_split_by(key => not @rows.parts.third_is_after(key, third))
+  }
+
+  wider.trimmed(
     key => @rows.parts.third_is_before(key, third),
     key => @rows.parts.third_is_after(key, third),
   )
@@ -67,6 +83,13 @@ pub fn Range.with_prefix_of_three<R, K, P: FourOrMoreParts<K>>(
 // Drops the rows whose keys are too early or too late, which have to be at the ends of this range.
 fn Range.trimmed(self, is_early: fn(K) -> Bool, is_late: fn(K) -> Bool) -> Range<R, K, P> {
   from self
+
+  claim identical(result.rows, @rows) and result.is_reversed == @is_reversed
+  claim if @is_split_by(is_early) and @is_split_by(key => not is_late(key)) {
+    every at, entry in @rows.items() {
+      result.covers(at) == (@covers(at) and not is_early(entry.key) and not is_late(entry.key))
+    }
+  }
 
   @within(
     @rows.entries.partition_point_in(@start, @end, entry => is_early(entry.key)),

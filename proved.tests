@@ -3,7 +3,7 @@
 const ann = Account { email: "ann@x", level: 1, team: "red", desk: 1, is_active: true }
 const bo = Account { email: "bo@x", level: 3, team: "red", desk: 2, is_active: true }
 
-fn ids<K: Owned, P: Owned>(range: Range<Account, K, P>) -> List<Int> {
+fn ids<R: Owned, K: Owned, P: Owned>(range: Range<R, K, P>) -> List<Int> {
   range.map(row => Int(row.id))
 }
 
@@ -27,4 +27,17 @@ test "the sample collection can be edited and searched" {
   expect ids(all_accounts(accounts)) == [1, 2] and ids(in_team(accounts, "red")) == [2, 1]
   expect ids(at_level(accounts, 3)) == [2] and ids(between_levels(accounts, 0, 3)) == [1]
   expect ids(desks_above(accounts, "red", 0)) == [1, 2]
+}
+
+test "the sample of longer keys can be searched by each length of prefix" {
+  var tasks = no_tasks()
+  edit_tasks(edit tasks, [
+    :insert(Task { org: "Acme", due: 3, is_done: true, rank: 1 }),
+    :insert(Task { org: "acme", due: 3, is_done: false, rank: 1 }),
+    :insert(Task { org: "acme", due: 4, is_done: false, rank: 1 }),
+    :insert(Task { org: "zenith", due: 3, is_done: true, rank: 1 }),
+  ])
+
+  expect ids(tasks_in(tasks, "ACME")) == [3, 2, 1]
+  expect ids(open_on(tasks, "ACME", 3)) == [2] and ids(done_on(tasks, "ACME", 3)) == [1]
 }

@@ -19,10 +19,6 @@ fn SortedRows.new(take precedes: fn(K, K) -> Bool, take parts: P) -> SortedRows<
   SortedRows { precedes, parts, entries: Tree.new() }
 }
 
-fn SortedRows.by_parts<R, K, P: TwoOrMoreParts<K>>(take parts: P) -> SortedRows<R, K, P> {
-  SortedRows.new(precedes_by_parts(_, _, parts), parts)
-}
-
 fn SortedRows.range(self) -> Range<R, K, P> { Range { rows: self, start: 0, end: @entries.size } }
 
 fn SortedRows.count_before(self, key: K) -> Size {
