@@ -45,11 +45,11 @@ demo/main.stet is a longer program, with case-blind emails and a compound index.
 | Unique | `Unique.new(key_of, ordering)` |
 | Grouped | `Grouped.new(key_of, ordering)` |
 | Partial | `Unique.partial` or `Grouped.partial`, with a key function that returns none to skip a record |
-| Compound | Any of those, with a tuple for a key |
+| Compound | `compound(key_of, parts)` or `partial_compound` of either kind, with a tuple for a key and an ordering for each part (see Prefixes) |
 
 Key functions and orderings are named functions, which the index stores. The compiler keeps them from using ports, so they always give the same answer for the same record. It also rejects a key of the wrong type, and an index of another record type.
 
-An ordering is `ascending`, `descending`, `pairwise(_, _, first, second)` for a pair, or your own `fn(K, K) -> Bool`. Yours has to act as `<` does, as for a sort, and must not panic on any key that its type allows. `with_prefix` gives it keys that are mixed from several rows' parts, so if one part depends on another, say so in a `where` on the key's type. Two keys count as the same if neither comes before the other. One that says a key comes before itself panics at the first insert, but other faults, such as comparing floats that may be NaN, can give wrong answers.
+An ordering is `ascending`, `descending`, `pairwise(_, _, first, second)` for a pair, or your own `fn(K, K) -> Bool`. Yours has to act as `<` does, as for a sort, and must not panic. It's given only values from your records' keys and from your lookups. Two keys count as the same if neither comes before the other. One that says a key comes before itself panics at the first insert, but other faults, such as comparing floats that may be NaN, can give wrong answers.
 
 ## Edits
 | Call | What it does |
@@ -80,25 +80,61 @@ A range is an iterator, in the index's order. It also has these:
 |-|-|
 | `size()`, `is_empty()`, `first()`, `last()`, `get(n)` | What a list's would, without visiting the other rows |
 | `after(key)`, `at_or_after(key)`, `before(key)`, `at_or_before(key)` | A narrower range, going by the index's ordering |
-| `with_prefix(key => ("red", key.1))` | The rows whose compound key begins with "red" |
+| `with_prefix(a)`, `with_prefix_of_two(a, b)`, `with_prefix_of_three(a, b, c)` | The rows whose compound key begins with those parts |
 | `reversed()` | The same rows, last first |
 
-`with_prefix` has to fill in the parts that the ordering compares first, or the matches needn't be consecutive. Any other call, such as `key => (key.0, 3)`, panics unless it happens to find just what a scan would. To find rows by a later part, give that part an index of its own.
+## Prefixes
+To find rows by how their key begins, give the index an ordering for each part, with `TwoParts`, `ThreeParts` or `FourParts`. It compares the parts from left to right.
 
-A key's parts are the fields of a tuple or a `data` record, going into nested ones and through refined types. Anything else, such as a text, an array or a record with private fields, is one part.
+```stet
+import you/multiindex { Collection, Grouped, ThreeParts, ascending, descending }
 
-That check is complete if the key is all one part. It's also complete if the parts are compared from left to right, as by `ascending`, `descending` and `pairwise`, and the closure overwrites whole parts with fixed values. Otherwise it only tries a few rows, and can miss the mistake and return wrong rows. It makes copies of keys, so code that's generic in its key has to say `K: KeyParts`.
+data Task { org: Text, due: Int, priority: Int }
+data Indexes { agenda: Grouped<Task, (Text, Int, Int), ThreeParts<Text, Int, Int>> }
+
+fn agenda_key(task: Task) -> (Text, Int, Int) { (task.org, task.due, task.priority) }
+fn ignoring_case(a: Text, b: Text) -> Bool { a.lower_ascii() < b.lower_ascii() }
+
+fn main() {
+  var tasks = Collection<Task, Indexes>.new(Indexes {
+    agenda: Grouped.compound(agenda_key, ThreeParts(ignoring_case, ascending, descending)),
+  })
+
+  _ = tasks.insert(Task { org: "Acme", due: 12, priority: 1 })
+  _ = tasks.insert(Task { org: "Acme", due: 12, priority: 5 })
+  _ = tasks.insert(Task { org: "Acme", due: 30, priority: 2 })
+
+  agenda = tasks.by.agenda.rows()
+  Console.print("Acme has {agenda.with_prefix("acme").size()} tasks")
+
+  // Prints task 2 and then task 1.
+  for row in agenda.with_prefix_of_two("acme", 12) { Console.print("task {row.id} is due") }
+}
+```
+
+A prefix has the first part, or the first few, up to all but the last. Each is matched whole, by its own ordering. It combines with bounds, `reversed` and other prefixes in any order. To find rows by a later part, give that part an index of its own. To find texts by how they begin, use two bounds.
+
+An index that's made by `new` or `partial` has one ordering of its whole key, even if that's a tuple. It has every other lookup, but a prefix on it doesn't compile.
+
+A compound index's ranges have its three type arguments, as in `Range<Task, (Text, Int, Int), ThreeParts<Text, Int, Int>>`. A function that takes any range is written `fn f<K: Owned, P: Owned>(range: Range<Task, K, P>)`.
+
+### Rewriting a call that passed a closure
+Declare the index with its parts, and pass the values that the closure filled in.
+
+| Before | Now |
+|-|-|
+| `Grouped<R, (Text, Int)>` | `Grouped<R, (Text, Int), TwoParts<Text, Int>>`, and the same for `Unique` and `Range` |
+| `Grouped.new(key_of, ascending)` | `Grouped.compound(key_of, TwoParts(ascending, ascending))` |
+| `Grouped.partial(key_of, pairwise(_, _, f, g))` | `Grouped.partial_compound(key_of, TwoParts(f, g))` |
+| `with_prefix(key => ("red", key.1))` | `with_prefix("red")` |
+| `with_prefix(key => ("red", 2, key.2))` | `with_prefix_of_two("red", 2)` |
+| `with_prefix(_ => key)` | `at_or_after(key).at_or_before(key)` |
+| `K: KeyParts` | `K: Owned, P: TwoOrMoreParts<K>`, where the prefix is a `P.First` |
+
+If the key was a record or nested pairs, or your ordering compared a later part first, have the key function return a tuple of the parts in the order that they're compared.
 
 ## Cost
-Each index is a balanced tree, and they all share one copy of each record. Editing a record takes logarithmic time for each index. So does a lookup, and each row that's read from a range.
-
-The exception is `with_prefix`. It looks at six rows to learn which parts were filled in, and tries rows one by one where those can't tell it:
-
-- If the key is all one part, it tries the whole index. To find texts by how they begin, use two bounds.
-- If the key has three or more parts, the six may agree on a later one, such as a flag. It may then try each row that it found, or the whole index if a part after that one was filled in.
-- If it fills in a part but not an earlier one, and the key's `where` keeps the two from being mixed, it tries the whole index.
-
-Finding keys of two parts by their first always takes logarithmic time.
+Each index is a balanced tree, and they all share one copy of each record. Editing a record takes logarithmic time for each index. So does a lookup, however many rows it finds, and each row that's read from a range.
 
 These rough times are from test/large.stet, which has three indexes and visits the records in random order.
 
@@ -110,10 +146,10 @@ These rough times are from test/large.stet, which has three indexes and visits t
 The package goes through your record of indexes with Stet's *parts*, which are still experimental.
 
 ## What's proved
-Stet proves generic code for the types that it's given. These are proved for the sample collection in proved.stet, and for calls that return without a panic. The sample has a partial unique index of case-blind emails, a grouped index, and a second unique index with a compound key. That file also shows how to prove them for your own types.
+Stet proves generic code for the types that it's given. These are proved for the sample collection in proved.stet, and for calls that return without a panic. The sample has a partial unique index of case-blind emails, a grouped index, and a second unique index with a key of two parts. Prefixes of one, two and three parts are also proved for a second sample, whose keys have three and four. That file also shows how to prove them for your own types.
 
 - After every edit, each index has exactly the records that have a key in it, and no two records share a key in a unique index.
-- A lookup by id, key, group, bound or prefix finds just what a scan would. Rows come in the index's order and then by id, or the opposite once reversed. A bound or a prefix keeps its range's other bounds and its direction. For `with_prefix`, that's proved of closures that fill in the sample key's first part. Refusing one that isn't a prefix is only tested.
+- A lookup by id, key, group, bound or prefix finds just what a scan would. Rows come in the index's order and then by id, or the opposite once reversed. A bound or a prefix keeps its range's other bounds and its direction.
 - A batch is judged by its end result, which is what making its changes one by one would leave. It fails with `Missing` exactly when a change names a record that's not there at that point, and names the first such id. Otherwise it fails with a `Conflict` exactly when two records in the end result would clash, and otherwise it stores that result and returns the new ids. So two records can always swap.
 - `insert` and `replace` are refused on the same terms. They and `remove` change just the one record, as asked.
 - `update` changes no other record. That it stores what its closure made, and when it's refused, are proved for one closure, which moves a desk and may fail.
@@ -124,17 +160,17 @@ Stet proves generic code for the types that it's given. These are proved for the
 The depth, and that a loop visits just the rows that a range includes, are proved for records that are plain integers, since that code never looks at a record.
 
 ## What's checked at run time
-An ordering that says a key comes before itself panics, and so does a `with_prefix` that's seen not to be a prefix. Nothing checks that your ordering is consistent in other ways.
+An ordering that says a key comes before itself panics. Nothing checks that your ordering is consistent in other ways.
 
 ## What's only tested
 | What | Where |
 |-|-|
-| Edits and lookups take logarithmic time. Their work is counted at 128 records and at 16,384, and may grow 2.5 times | test/work.py |
-| Calls don't panic, and the rules hold for other records, keys and orderings | tests/model.tests, tests/narrowing.tests, and with thousands of records tests/crowd.tests, which each compare with a list |
+| Edits and lookups take logarithmic time, and so does each length of prefix, whichever parts vary. Their work is counted at 128 records and at 16,384, and may grow 2.5 times | test/work.py |
+| Calls don't panic, and the rules hold for other records, keys and orderings | tests/model.tests, tests/narrowing.tests, tests/parts.tests, and with thousands of records tests/crowd.tests, which each compare with a list |
 | Which of a batch's two records comes first in a `Conflict` | tests/model.tests |
-| A `with_prefix` on later parts panics or gives a scan's rows, for tuples, records and keys of one part | multiindex.tests |
+| An ordering is given only values from keys and lookups | tests/prefixes.tests |
 | A key function that panics does so before anything has changed | multiindex.tests |
 | Ids start at 1, a collection made from used indexes is empty, and the wording of messages | The example tests |
-| The compiler refuses a key function that uses a port, a key of the wrong type, and an edit that bypasses the indexes | test/misuse.sh |
+| The compiler refuses a key function that uses a port, a key or a prefix of the wrong type, a prefix on an ordering of the whole key, and an edit that bypasses the indexes | test/misuse.sh |
 
 `stet test --scripts` runs them all. test/work.py needs Python 3.
