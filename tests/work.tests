@@ -233,7 +233,11 @@ fn first_two(digits: Digits) -> (Int, Int) { (digits.0, digits.1) }
 fn first_three(digits: Digits) -> (Int, Int, Int) { (digits.0, digits.1, digits.2) }
 fn all_four(digits: Digits) -> Digits { digits }
 
-// Each of the four bits of `varied` says whether that part runs from 0 to 2, or is always 1.
+// How many values a part takes. It grows so that squaring the collection about squares each range
+// that a later part is sought in, as test/work.py supposes, and doesn't far more than square it.
+fn values_at(size: Size) -> Int { size.isqrt().isqrt() }
+
+// Each of the four bits of `varied` says whether that part takes every value, or is always 1.
 fn counted(size: Size, varied: Int) -> Numbers {
   var numbers = Numbers.new(DigitIndexes {
     two: Grouped.compound(first_two, TwoParts(ascending, ascending)),
@@ -241,8 +245,10 @@ fn counted(size: Size, varied: Int) -> Numbers {
     four: Grouped.compound(all_four, FourParts(ascending, ascending, ascending, ascending)),
   })
 
+  values = values_at(size)
   for n in 0..size {
-    digits = [0, 1, 2, 3].map(at => if (varied >> at) % 2 == 1 { n / 3.pow(at) % 3 } else { 1 })
+    digits =
+      [0, 1, 2, 3].map(at => if (varied >> at) % 2 == 1 { n / values.pow(at) % values } else { 1 })
     _ = numbers.insert((digits[0], digits[1], digits[2], digits[3])) catch _ {
       panic("no index is unique")
     }
@@ -265,7 +271,7 @@ fn count_ones(numbers: Numbers, prefix: Prefix) {
   }
 
   // The matches grow with the collection, so visiting them would show.
-  expect count >= numbers.size() / 27
+  expect count >= numbers.size() / values_at(numbers.size()).pow(3)
 }
 
 test "each prefix that's measured finds its share of the rows" {
