@@ -2,7 +2,7 @@
 
 pub module
 
-part definitions, drafts, indexes, key_parts, orderings, prefixes, ranges, sorted_rows
+part definitions, drafts, indexes, key_parts, orderings, prefixes, range_keys, ranges, sorted_rows
 
 import ./tree { Tree }
 

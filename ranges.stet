@@ -25,8 +25,12 @@ pub fn Range.get(self, skipped: Int) -> read Row<R>? {
     identical(row, (if @is_reversed { entries.reversed() } else { entries })[skipped].row.value)
   }
 
+  (try @entry_at(skipped)).row.value
+}
+
+fn Range.entry_at(self, skipped: Int) -> read Entry<R, K>? {
   if not 0 <= skipped < @size() { return none }
-  @rows.entries.at(if @is_reversed { @end - 1 - skipped } else { @start + skipped }).row.value
+  @rows.entries.at(if @is_reversed { @end - 1 - skipped } else { @start + skipped })
 }
 
 pub fn Range.first(self) -> read Row<R>? { @get(0) }
@@ -82,13 +86,20 @@ fn Range.within(self, low: Size, high: Size) -> Range<R, K, P> {
   Range { rows: @rows, start, end: max(start, min(@end, high)), is_reversed: @is_reversed }
 }
 
+// Drops this many of the rows that a loop would visit first.
+fn Range.advance(edit self, count: Size) {
+  require count <= @size()
+
+  if @is_reversed { @end -= count } else { @start += count }
+}
+
 pub Range<R, K, P> is Iterator {
   fn next(edit self) -> read Row<R>? {
     claim identical(result, (old self).get(0))
     claim every skipped: Size { identical(@get(skipped), (old self).get(skipped + 1)) }
 
     row = try @first()
-    if @is_reversed { @end -= 1 } else { @start += 1 }
+    @advance(1)
     row
   }
 }

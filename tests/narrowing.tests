@@ -68,6 +68,16 @@ fn list_after(lines: [Line], step: Step) -> List<Line> {
   }
 }
 
+fn expect_keys(range: Range<Key, Key, Parts>, lines: [Line]) {
+  keyed = range.with_keys()
+  expect keyed.map(((key, row)) => Line { id: row.id, key }) == lines
+  expect keyed.size() == lines.size
+  expect keyed.last().map(((key, row)) => Line { id: row.id, key }) == lines.last()
+  for at in -1..=lines.size {
+    expect keyed.get(at).map(((key, row)) => Line { id: row.id, key }) == lines.get(at)
+  }
+}
+
 fn expect_agreement(keys: [Key], steps: [Step]) {
   var stored = Collection<Key, Indexes>.new(Indexes {
     key: Grouped.compound(itself, ThreeParts(by_halves, descending, ascending)),
@@ -85,6 +95,7 @@ fn expect_agreement(keys: [Key], steps: [Step]) {
     expect range.size() == lines.size and range.is_empty() == lines.is_empty()
     expect range.first()?.id == lines.first()?.id and range.last()?.id == lines.last()?.id
     for at in -1..=lines.size { expect range.get(at)?.id == lines.get(at)?.id }
+    expect_keys(range, lines)
   }
 }
 

@@ -77,3 +77,16 @@ test "all the rows can be paged through by id" {
   books = library()
   expect titles(books.rows().after(Id(3))) == "ce"
 }
+
+test "each row's key can be read with it, in a loop or by position" {
+  books = library()
+  keyed = books.by.year.rows().before(1990).reversed().with_keys()
+  var lines = List<Text>()
+  for (year, row) in keyed { lines.push("{year} {row.record.title}") }
+  expect lines == ["1980 c", "1980 b", "1970 a"]
+
+  (year, row) = try keyed.get(1)
+  expect year == 1980 and row.record.title == "b"
+  expect keyed.get(each(Int.min_value(), -1, 3, Int.max_value())) is none
+  expect books.rows().with_keys().all(((id, by_id)) => id == by_id.id)
+}
