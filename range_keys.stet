@@ -24,3 +24,28 @@ pub KeyedRows<R, K, P> is Iterator {
     first
   }
 }
+
+// A range's different keys, each with the range of its rows. Where keys tie, it gives that of the
+// first of those rows.
+pub type Groups<R: Owned, K: Owned, P: Owned = WholeKey> { rest: Range<R, K, P> }
+
+pub fn Range.groups(self) -> Groups<R, K, P> { Groups { rest: self } }
+
+pub Groups<R, K, P> is Iterator {
+  fn next(edit self) -> (read K, Range<R, K, P>)? {
+    first = try @rest.entry_at(0)
+    rows = if @rest.is_reversed {
+      @rest.at_or_after(first.key)
+    } else {
+      @rest.at_or_before(first.key)
+    }
+
+    // A loop would otherwise be given this key forever.
+    if rows.is_empty() {
+      panic("an index lost a key, so its ordering isn't a consistent `<`")
+    }
+
+    @rest.advance(rows.size())
+    (first.key, rows)
+  }
+}

@@ -78,6 +78,17 @@ fn expect_keys(range: Range<Key, Key, Parts>, lines: [Line]) {
   }
 }
 
+fn expect_groups(range: Range<Key, Key, Parts>, lines: [Line]) {
+  var groups = range.groups()
+  for run in lines.chunks_by(line => rank(line.key)) {
+    (key, rows) = groups.next() else panic("a key was left out")
+    expect key == run[0].key
+    expect rows.map(row => Line { id: row.id, key: row.record }) == run
+  }
+
+  expect groups.next() is none
+}
+
 fn expect_agreement(keys: [Key], steps: [Step]) {
   var stored = Collection<Key, Indexes>.new(Indexes {
     key: Grouped.compound(itself, ThreeParts(by_halves, descending, ascending)),
@@ -96,6 +107,7 @@ fn expect_agreement(keys: [Key], steps: [Step]) {
     expect range.first()?.id == lines.first()?.id and range.last()?.id == lines.last()?.id
     for at in -1..=lines.size { expect range.get(at)?.id == lines.get(at)?.id }
     expect_keys(range, lines)
+    expect_groups(range, lines)
   }
 }
 

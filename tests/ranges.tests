@@ -90,3 +90,16 @@ test "each row's key can be read with it, in a loop or by position" {
   expect keyed.get(each(Int.min_value(), -1, 3, Int.max_value())) is none
   expect books.rows().with_keys().all(((id, by_id)) => id == by_id.id)
 }
+
+test "a range can be gone through key by key" {
+  books = library()
+  var lines = List<Text>()
+  for (year, rows) in books.by.newest.rows().after(2000).groups() {
+    lines.push("{year} {titles(rows)}")
+  }
+
+  expect lines == ["1990 d", "1980 bc", "1970 a"]
+  expect books.by.borrower.rows().groups().count() == 0
+  expect books.rows().after(Id(3)).groups().map(((id, rows)) => "{id} {titles(rows)}")
+    == ["4 c", "5 e"]
+}
