@@ -23,13 +23,15 @@ spec fn SortedRows.goes_before(self, a: Entry<R, K>, b: Entry<R, K>) -> Bool {
   @precedes(a.key, b.key) or (not @precedes(b.key, a.key) and a.id < b.id)
 }
 
-spec fn SortedRows.is_valid(self) -> Bool {
+// This is all that a search needs, and it allows a record several entries under different keys.
+spec fn SortedRows.is_sorted(self) -> Bool {
   @has_lawful_ordering() and every j in 0..@entries.size {
-    every i in 0..j {
-      @goes_before(@items()[i], @items()[j]) and @items()[i].id != @items()[j].id
-    }
+    every i in 0..j { @goes_before(@items()[i], @items()[j]) }
   }
 }
+
+// Whether the entries are sorted, and no record has more than one.
+spec fn SortedRows.is_valid(self) -> Bool { @is_sorted() and has_distinct_ids(@items()) }
 
 spec fn SortedRows.entry_of(self, id: Id<R>) -> Entry<R, K>? {
   @items().first_where(entry => entry.id == id)
@@ -146,7 +148,7 @@ pub spec fn Range.includes(self, id: Id<R>) -> Bool {
 spec fn Range.is_part_of(self, wider: Range<R, K, P>, passes: fn(K) -> Bool) -> Bool {
   identical(@rows, wider.rows)
     and @is_reversed == wider.is_reversed
-    and if @rows.is_valid() {
+    and if @rows.is_sorted() {
       every at, entry in @rows.items() { @covers(at) == (wider.covers(at) and passes(entry.key)) }
     }
 }

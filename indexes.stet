@@ -7,7 +7,7 @@ type Clash<R: Owned> = (Frozen<Row<R>>, Frozen<Row<R>>)
 // A collection's indexes are the fields of a record that the user declares, and each field has to
 // meet this trait. The collection goes through all of the fields itself, so none can be left out.
 pub trait RecordIndex<R: Owned>: Owned edits {
-  else "Each field has to be a Unique or a Grouped of the collection's record type."
+  else "Each field has to be a Unique, Grouped, MultiUnique or MultiGrouped of the record type."
 
   // Whether two indexes have the same key function and ordering.
   internal spec is_like(self, other: Self) -> Bool

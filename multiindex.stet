@@ -2,7 +2,8 @@
 
 pub module
 
-part definitions, drafts, indexes, key_parts, orderings, prefixes, range_keys, ranges, sorted_rows
+part definitions, drafts, indexes, key_parts, multi_definitions, multi_indexes, orderings, prefixes
+part range_keys, ranges, sorted_rows
 
 import ./tree { Tree }
 

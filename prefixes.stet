@@ -59,7 +59,7 @@ pub fn Range.with_prefix_of_three<R, K, P: FourOrMoreParts<K>>(
   }
 
   wider = @with_prefix_of_two(first, second)
-  spec is_sorted = @rows.goes_by_parts() and @rows.is_valid()
+  spec is_sorted = @rows.goes_by_parts() and @rows.is_sorted()
   prove if is_sorted {
     every i in wider.start..wider.end, j in wider.start..wider.end {
       share_first_two(@rows.parts, @rows.items()[i].key, @rows.items()[j].key)

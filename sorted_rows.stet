@@ -23,7 +23,7 @@ fn SortedRows.range(self) -> Range<R, K, P> { Range { rows: self, start: 0, end:
 
 fn SortedRows.count_before(self, key: K) -> Size {
   claim result <= @entries.size
-  claim if @is_valid() {
+  claim if @is_sorted() {
     every at, entry in @items() { (at < result) == @precedes(entry.key, key) }
   }
 
@@ -32,7 +32,7 @@ fn SortedRows.count_before(self, key: K) -> Size {
 
 fn SortedRows.count_through(self, key: K) -> Size {
   claim result <= @entries.size
-  claim if @is_valid() {
+  claim if @is_sorted() {
     every at, entry in @items() { (at >= result) == @precedes(key, entry.key) }
   }
 
@@ -42,7 +42,7 @@ fn SortedRows.count_through(self, key: K) -> Size {
 fn SortedRows.first_with(self, key: K) -> read Entry<R, K>? {
   from self
 
-  claim if @is_valid() {
+  claim if @is_sorted() {
     identical(result, @items().first_where(entry => @is_same_key(entry.key, key)))
   }
 
@@ -57,7 +57,7 @@ fn SortedRows.is_same_key(self, a: K, b: K) -> Bool { not @precedes(a, b) and no
 // Returns where an entry is, or would go.
 fn SortedRows.position_for(self, sought: Entry<R, K>) -> Size {
   claim result <= @entries.size
-  claim if @is_valid() {
+  claim if @is_sorted() {
     every at, entry in @items() { (at < result) == @goes_before(entry, sought) }
   }
 
