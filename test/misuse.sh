@@ -7,7 +7,7 @@ mkdir -p tmp
 # Checks a small program that has this line in its main.
 check() {
   cat > tmp/misuse.stet <<PROGRAM
-import multiindex { Collection, ThreeParts, TwoParts, Unique, ascending }
+import multiindex { Collection, MultiGrouped, MultiUnique, ThreeParts, TwoParts, Unique, ascending }
 
 data Piece { square: Int }
 data Indexes { square: Unique<Piece, Int> }
@@ -29,7 +29,15 @@ fn itself(file: File) -> File { file }
 fn with_size(file: File) -> (Text, Int, Int) { (file.0, file.1, file.0.size) }
 fn version_first(a: File, b: File) -> Bool { (a.1, a.0) < (b.1, b.0) }
 
+data Note { tags: List<Text> }
+data NoteIndexes { tag: MultiGrouped<Note, Text> }
+
+fn tags_of(note: Note) -> List<Text> { note.tags }
+fn tag_sizes(note: Note) -> List<Int> { note.tags.map(tag => tag.size) }
+fn any_tags(_note: Note) -> List<Text> { ["{Random.below(9)}"] }
+
 fn main() {
+  tagged = NoteIndexes { tag: MultiGrouped.new(tags_of, ascending) }
   files = Collection<File, FileIndexes>.new(FileIndexes {
     whole: Unique.new(itself, version_first),
     two: Unique.compound(itself, TwoParts(ascending, ascending)),
@@ -79,5 +87,11 @@ expect_refusal unmet-trait '_ = files.by.three.rows().with_prefix_of_three("a", 
 expect_refusal unmet-trait '_ = files.by.whole.rows().with_prefix(key => ("a", key.1))'
 expect_refusal unmet-trait '_ = files.by.whole.rows().with_prefix("a")'
 expect_refusal unmet-trait '_ = FileIndexes { ..files.by, two: Unique.new(itself, version_first) }'
+
+check '_ = tagged.tag.group("tea")' || fail "A lookup by one tag was refused."
+expect_refusal type-mismatch '_ = NoteIndexes { tag: MultiGrouped.new(tag_sizes, ascending) }'
+expect_refusal effect-not-allowed '_ = NoteIndexes { tag: MultiGrouped.new(any_tags, ascending) }'
+expect_refusal effect-not-allowed '_ = MultiUnique<Note, Text>.new(any_tags, ascending)'
+expect_refusal type-mismatch '_ = tagged.tag.group(tags_of(Note { tags: ["tea"] }))'
 
 rm tmp/misuse.stet tmp/misuse.txt
