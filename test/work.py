@@ -24,6 +24,8 @@ tasks = planned(each({SMALL}, {LARGE}))
   count_tasks(tasks, each(Search.all))
 numbers = counted(each({SMALL}, {LARGE}), each(0..16))
   count_ones(numbers, each(Prefix.all))
+var lists = tagged(each({SMALL}, {LARGE}))
+  make_on_lists(edit lists, each(ListCall.all))
 """
 
 
@@ -45,7 +47,7 @@ def main():
     command = ["stet", "eval", "tests/work.tests", "--cost", "--json", "--for", "10m"]
     output = subprocess.run(command, input=LINES, stdout=subprocess.PIPE, text=True).stdout
     lines = map(work_by_case, json.loads(output)["lines"])
-    setup, calls, batch, planning, searches, counting, prefixes = lines
+    setup, calls, batch, planning, searches, counting, prefixes, tagging, list_calls = lines
 
     work = {}
     for (size, arrival, call), total in calls.items():
@@ -56,6 +58,8 @@ def main():
         work[size, f"tasks by {search}"] = total - planning[size,]
     for (size, varied, prefix), total in prefixes.items():
         work[size, f"{prefix}, varying {int(varied):04b}"] = total - counting[size, varied]
+    for (size, call), total in list_calls.items():
+        work[size, f"{call}, with several keys"] = total - tagging[size,]
 
     too_slow = []
     for name in [name for size, name in work if size == SMALL]:

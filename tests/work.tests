@@ -3,6 +3,7 @@
 
 import multiindex { Change, Collection, Conflict, Grouped, Id, Missing, Unique }
 import multiindex { FourParts, ThreeParts, TwoParts, ascending, descending }
+import multiindex { MultiGrouped, MultiUnique }
 import random
 
 data Ticket { seat: Int, is_used: Bool = false }
@@ -276,4 +277,63 @@ fn count_ones(numbers: Numbers, prefix: Prefix) {
 
 test "each prefix that's measured finds its share of the rows" {
   count_ones(counted(81, each(0..16)), each(Prefix.all))
+}
+
+data GroupedLists { key: MultiGrouped<List<Int>, Int> }
+data UniqueLists { key: MultiUnique<List<Int>, Int> }
+type Lists = Collection<List<Int>, GroupedLists>
+
+fn all_keys(keys: List<Int>) -> List<Int> { keys }
+
+fn tagged(size: Size) -> Lists {
+  var lists = Lists.new(GroupedLists { key: MultiGrouped.new(all_keys, ascending) })
+  for n in 0..size {
+    _ = lists.insert([n % 10, 10 + n % 7, n % 10]) catch _ { panic("no index is unique") }
+  }
+
+  lists
+}
+
+type ListCall = group | key_at | count_keys | count_keys_reversed | replace
+
+fn make_on_lists(edit lists: Lists, call: ListCall) {
+  size = lists.size()
+  match call {
+    :group => expect lists.by.key.group(3).size() == (size + 6) / 10
+    :key_at => expect lists.by.key.rows().with_keys().get(size) is some((key, _)) and key == 10
+    :count_keys | :count_keys_reversed => {
+      all = if call is :count_keys { lists.by.key.rows() } else { lists.by.key.rows().reversed() }
+      counts = all.groups().map(((_, rows)) => rows.size())
+      expect counts.size == 17 and counts.sum() == 2 * size
+    }
+    :replace => {
+      for number in [1, size / 2, size] { lists.replace(Id(number), [3, 99, 12]) }
+      expect lists.by.key.group(99).size() == 3
+    }
+  }
+}
+
+test "100,000 records have 200,000 rows under 17 keys, and one more can have 100,000 keys" {
+  set_time_limit(120s)
+  var lists = tagged(100_000)
+  counts = lists.by.key.rows().groups().map(((_, rows)) => rows.size())
+  expect counts.size == 17 and counts[3] == 10_000 and counts[10] == 14_286
+
+  id = lists.insert(List.filled_by(100_000, n => 100 + n))
+  lists.replace(id, List.filled_by(100_000, n => 101 + n))
+  expect lists.by.key.group(100).is_empty() and lists.by.key.rows().size() == 300_000
+  _ = lists.remove(id)
+  expect lists.by.key.rows().size() == 200_000
+}
+
+test "a record can have 100,000 keys in a unique index" {
+  var lists = Collection<List<Int>, UniqueLists>.new(UniqueLists {
+    key: MultiUnique.new(all_keys, ascending),
+  })
+
+  id = lists.insert(List.filled_by(100_000, n => 100 + n))
+  lists.replace(id, List.filled_by(100_000, n => 101 + n))
+  expect lists.by.key.get(100) is none and lists.by.key.get(100_100)?.id == id
+  _ = lists.remove(id)
+  expect lists.by.key.rows().is_empty()
 }
