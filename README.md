@@ -46,6 +46,7 @@ demo/main.stet is a longer program, with case-blind emails and a compound index.
 | Grouped | `Grouped.new(key_of, ordering)` |
 | Partial | `Unique.partial` or `Grouped.partial`, with a key function that returns none to skip a record |
 | Compound | `compound(key_of, parts)` or `partial_compound` of either kind, with a tuple for a key and an ordering for each part (see Prefixes) |
+| Several keys | `new(keys_of, ordering)` or `compound(keys_of, parts)` of `MultiUnique` or `MultiGrouped`, with a key function that returns a list (see Several keys) |
 
 Key functions and orderings are named functions, which the index stores. The compiler keeps them from using ports, so they always give the same answer for the same record. It also rejects a key of the wrong type, and an index of another record type.
 
@@ -82,6 +83,44 @@ A range is an iterator, in the index's order. It also has these:
 | `after(key)`, `at_or_after(key)`, `before(key)`, `at_or_before(key)` | A narrower range, going by the index's ordering |
 | `with_prefix(a)`, `with_prefix_of_two(a, b)`, `with_prefix_of_three(a, b, c)` | The rows whose compound key begins with those parts |
 | `reversed()` | The same rows, last first |
+| `with_keys()` | An iterator of `(key, row)`, which also has `size()`, `first()`, `last()` and `get(n)` |
+| `groups()` | An iterator of `(key, rows)`: each different key once, with the range of its rows. Where keys tie, it's that of the first of those rows |
+
+## Several keys
+In a `MultiUnique` or a `MultiGrouped`, the key function returns a list of any length. An empty one skips the record.
+
+```stet
+import you/multiindex { Collection, MultiGrouped, MultiUnique }
+
+data Account { addresses: List<Text>, tags: List<Text> }
+data Indexes { address: MultiUnique<Account, Text>, tag: MultiGrouped<Account, Text> }
+
+fn addresses_of(account: Account) -> List<Text> { account.addresses }
+fn tags_of(account: Account) -> List<Text> { account.tags }
+fn ignoring_case(a: Text, b: Text) -> Bool { a.lower_ascii() < b.lower_ascii() }
+
+fn main() {
+  var accounts = Collection<Account, Indexes>.new(Indexes {
+    address: MultiUnique.new(addresses_of, ignoring_case),
+    tag: MultiGrouped.new(tags_of, ignoring_case),
+  })
+
+  _ = accounts.insert(Account { addresses: ["a@x", "b@x"], tags: ["tea", "jam"] })
+  _ = accounts.insert(Account { addresses: ["c@x"], tags: ["TEA", "Tea"] })
+
+  // Prints "record 1 and a new record would share a key in the index address".
+  _ = accounts.insert(Account { addresses: ["B@x"], tags: [] }) catch e { Console.print("{e}") }
+
+  // Prints "jam: 1" and then "tea: 2".
+  for (tag, rows) in accounts.by.tag.rows().groups() { Console.print("{tag}: {rows.size()}") }
+
+  for (address, row) in accounts.by.address.rows().with_keys() {
+    Console.print("{address} is account {row.id}'s")
+  }
+}
+```
+
+Keys that tie in one list count once, and the first is kept. The index has a row for each key of each record, in order of key and then id. So a group has a record once, and a wider range has it once for each of its keys there. In a `MultiUnique`, any of a record's keys finds it, and two records clash if they share any.
 
 ## Prefixes
 To find rows by how their key begins, give the index an ordering for each part, with `TwoParts`, `ThreeParts` or `FourParts`. It compares the parts from left to right.
@@ -134,7 +173,7 @@ Declare the index with its parts, and pass the values that the closure filled in
 If the key was a record or nested pairs, or your ordering compared a later part first, have the key function return a tuple of the parts in the order that they're compared.
 
 ## Cost
-Each index is a balanced tree, and they all share one copy of each record. Editing a record takes logarithmic time for each index. So does a lookup, however many rows it finds, and each row that's read from a range.
+Each index is a balanced tree, and they all share one copy of each record. Editing a record takes logarithmic time for each of its old and new keys in each index. So does a lookup, however many rows it finds, each row that's read from a range, and each step from one key to the next.
 
 These rough times are from test/large.stet, which has three indexes and visits the records in random order.
 
