@@ -196,7 +196,15 @@ Stet proves generic code for the types that it's given. These are proved for the
 - An edit or a batch that fails changes nothing, and a removed record's id never finds another.
 - Every tree stays balanced, so its depth is at most 2.41 × log₂(size + 1).
 
-The depth, and that a loop visits just the rows that a range includes, are proved for records that are plain integers, since that code never looks at a record.
+For several keys, these are proved for the sample in proved_multi.stet, which has case-blind unique addresses and grouped clubs, and is edited by batches.
+
+- After every batch, an index has exactly one row for each different key of each record, under the first of any that tie, and no other.
+- No two records share any key in a unique index. A batch whose changes all find their records is refused exactly when two would, and then changes nothing.
+- A lookup by key or group finds just what a scan would.
+
+Going through a range key by key is proved to visit exactly its rows, in the same order. Each step gives its first row's key, and just the rows left that tie with it. `with_keys` is proved to give each row with the key that it's under.
+
+The depth, the reading of keys, and that a loop visits just the rows that a range includes, are proved for records that are plain integers, since that code never looks at a record.
 
 ## What's checked at run time
 An ordering that says a key comes before itself panics. Nothing checks that your ordering is consistent in other ways.
@@ -206,6 +214,8 @@ An ordering that says a key comes before itself panics. Nothing checks that your
 |-|-|
 | Edits and lookups take logarithmic time, and so does each length of prefix, whichever parts vary. Their work is counted at 128 records and at 16,384, and may grow 2.5 times | test/work.py |
 | Calls don't panic, and the rules hold for other records, keys and orderings | tests/model.tests, tests/narrowing.tests, tests/parts.tests, and with thousands of records tests/crowd.tests, which each compare with a list |
+| With several keys: single edits, compound keys, bounds, prefixes, the order of a conflict's records, and a record with 100,000 keys | tests/several_keys.tests, tests/work.tests |
+| Edits and lookups with several keys, and steps from key to key, take logarithmic time | test/work.py |
 | Which of a batch's two records comes first in a `Conflict` | tests/model.tests |
 | An ordering is given only values from keys and lookups | tests/prefixes.tests |
 | A key function that panics does so before anything has changed | multiindex.tests |

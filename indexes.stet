@@ -176,6 +176,20 @@ fn SortedRows.find_taken_key(self, arrivals: [Entry<R, K>], edits: Edits<R>) -> 
     }
   }
 
+  claim if @is_sorted() and @shares_no_key() {
+    if result is some(clash) {
+      any holder in @items(), arrival in arrivals {
+        not edits.has(holder.id)
+          and @is_same_key(holder.key, arrival.key)
+          and identical(clash, (holder.row, arrival.row))
+      }
+    } else {
+      every arrival in arrivals, holder in @items() {
+        edits.has(holder.id) or not @is_same_key(holder.key, arrival.key)
+      }
+    }
+  }
+
   for arrival in arrivals {
     if @first_with(arrival.key) is some(holder) and not edits.has(holder.id) {
       return (holder.row, arrival.row)
@@ -187,7 +201,7 @@ fn SortedRows.find_taken_key(self, arrivals: [Entry<R, K>], edits: Edits<R>) -> 
 
 // Returns two of these entries that have the same key under this ordering.
 fn SortedRows.find_repeated_key(self, take entries: List<Entry<R, K>>) -> Clash<R>? {
-  claim if @has_lawful_ordering() and has_distinct_ids(old entries) {
+  claim if @has_lawful_ordering() and @has_no_repeat_in(old entries) {
     if result is some(clash) {
       any a in old entries, b in old entries {
         a.id != b.id and @is_same_key(a.key, b.key) and identical(clash, (a.row, b.row))

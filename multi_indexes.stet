@@ -27,6 +27,13 @@ pub fn MultiUnique.compound<R, K, P: TwoOrMoreParts<K>>(
 pub fn MultiUnique.get(self, key: K) -> read Row<R>? {
   from self
 
+  claim if @sorted.is_sorted() {
+    identical(
+      result,
+      @sorted.items().first_where(entry => @sorted.is_same_key(entry.key, key))?.row.value,
+    )
+  }
+
   (try @sorted.first_with(key)).row.value
 }
 
@@ -38,10 +45,7 @@ pub MultiUnique<R, K, P> is RecordIndex<R> {
   }
 
   spec fn forbids(self, a: R, b: R) -> Bool {
-    any key: K {
-      @sorted.first_tie(@keys_of(a), key) is not none
-        and @sorted.first_tie(@keys_of(b), key) is not none
-    }
+    any first in @keys_of(a), second in @keys_of(b) { @sorted.is_same_key(first, second) }
   }
 
   spec fn agrees_with(self, stored: ById<R>) -> Bool {
@@ -49,19 +53,115 @@ pub MultiUnique<R, K, P> is RecordIndex<R> {
   }
 
   fn find_clash(self, edits: Edits<R>) -> Clash<R>? {
+    claim every stored: ById<R> {
+      if @agrees_with(stored) and every id, change in edits { change.is_for(id) } {
+        if result is some((first, second)) {
+          first.id != second.id
+            and @forbids(first.record, second.record)
+            and edits.has(second.id)
+            and identical(some(first), row_after(stored, edits, first.id))
+            and identical(some(second), row_after(stored, edits, second.id))
+        } else {
+          every a: Id<R>, b: Id<R> {
+            a == b or not @forbids_rows(row_after(stored, edits, a), row_after(stored, edits, b))
+          }
+        }
+      }
+    }
+
     arrivals = @arrivals(edits)
+    prove every stored: ById<R>, id: Id<R> {
+      if @agrees_with(stored)
+          and (every other, change in edits { change.is_for(other) })
+          and row_after(stored, edits, id) is some(row) {
+        if edits.has(id) {
+          @sorted.has_every_key_in(arrivals, id, @keys_of(row.record))
+        } else {
+          @sorted.has_every_key_in(@sorted.items(), id, @keys_of(row.record))
+        }
+      }
+    }
+
+    prove every stored: ById<R>, a: Id<R>, b: Id<R> {
+      if @agrees_with(stored)
+          and (every other, change in edits { change.is_for(other) })
+          and a != b
+          and @forbids_rows(row_after(stored, edits, a), row_after(stored, edits, b)) {
+        @sorted.has_clash(arrivals, edits)
+      }
+    } by {
+      if row_after(stored, edits, a) is some(first)
+          and row_after(stored, edits, b) is some(second) {
+        shared_key_is_a_clash(
+          @sorted,
+          arrivals,
+          edits,
+          a,
+          @keys_of(first.record),
+          b,
+          @keys_of(second.record),
+        )
+      }
+    }
+
     @sorted.find_taken_key(arrivals, edits) else @sorted.find_repeated_key(arrivals)
   }
 
-  fn make_edits(edit self, edits: Edits<R>) { @sorted.make_edits_to_each(edits, @keys_of) }
+  fn make_edits(edit self, edits: Edits<R>) {
+    claim every stored: ById<R>, next: ById<R> {
+      if (old self).agrees_with(stored)
+          and leads_to(stored, edits, next)
+          and every a: Id<R>, b: Id<R> {
+            a == b or not (old self).forbids_rows(next.row_of(a), next.row_of(b))
+          } {
+        @agrees_with(next)
+      }
+    }
+
+    @sorted.make_edits_to_each(edits, @keys_of)
+  }
 
   fn clear(edit self) { @sorted.entries = Tree.new() }
 }
 
 // Returns the entries that the edited records would have.
 fn MultiUnique.arrivals(self, edits: Edits<R>) -> List<Entry<R, K>> {
+  spec are_labeled = every id, change in edits { change.is_for(id) }
+  spec is_ready = are_labeled and @sorted.has_lawful_ordering()
+
+  claim if is_ready { @sorted.has_no_repeat_in(result) }
+  claim if is_ready {
+    every entry in result {
+      edits.get(entry.id) is some(change) and @sorted.is_due(entry, change.after, @keys_of)
+    }
+  }
+
+  claim every id, change in edits {
+    if is_ready and change.after is some(row) {
+      @sorted.has_every_key_in(result, id, @keys_of(row.record))
+    }
+  }
+
   var entries = List<Entry<R, K>>()
-  for _, change in edits { entries.append(@sorted.entries_for(change.after, @keys_of)) }
+  for _, change in edits {
+    invariant if is_ready { @sorted.has_no_repeat_in(entries) }
+    invariant if is_ready {
+      every entry in entries {
+        not _rest.has(entry.id)
+          and edits.get(entry.id) is some(done)
+          and @sorted.is_due(entry, done.after, @keys_of)
+      }
+    }
+
+    invariant every id, done in edits {
+      if is_ready and not _rest.has(id) and done.after is some(row) {
+        @sorted.has_every_key_in(entries, id, @keys_of(row.record))
+      }
+    }
+
+    entries.append(@sorted.entries_for(change.after, @keys_of))
+  }
+
   entries
 }
 
@@ -114,25 +214,140 @@ pub MultiGrouped<R, K, P> is RecordIndex<R> {
     none
   }
 
-  fn make_edits(edit self, edits: Edits<R>) { @sorted.make_edits_to_each(edits, @keys_of) }
+  fn make_edits(edit self, edits: Edits<R>) {
+    claim every stored: ById<R>, next: ById<R> {
+      if (old self).agrees_with(stored) and leads_to(stored, edits, next) { @agrees_with(next) }
+    }
+
+    @sorted.make_edits_to_each(edits, @keys_of)
+  }
 
   fn clear(edit self) { @sorted.entries = Tree.new() }
 }
 
 // Replaces all of each edited record's entries, since even a key that it keeps needs the new row.
 fn SortedRows.make_edits_to_each(edit self, edits: Edits<R>, keys_of: fn(R) -> List<K>) {
+  spec is_up_to_date = (old self).is_sorted()
+    and (every id, change in edits { change.is_for(id) })
+    and every entry: Entry<R, K> {
+      if edits.get(entry.id) is some(change) {
+        (old self).has(entry) == (old self).is_due(entry, change.before, keys_of)
+      }
+    }
+
+  claim @is_ordered_like(old self)
+  claim every stored: ById<R>, next: ById<R> {
+    if (old self).mirrors_each(stored, keys_of) and leads_to(stored, edits, next) {
+      @mirrors_each(next, keys_of)
+    }
+  }
+
   for _, change in edits {
-    @remove_all(@entries_for(change.before, keys_of))
-    @add_all(@entries_for(change.after, keys_of))
+    invariant @is_ordered_like(old self)
+    invariant if is_up_to_date { @is_sorted() }
+    invariant if is_up_to_date {
+      every entry: Entry<R, K> {
+        @has(entry)
+          == if not _rest.has(entry.id) and edits.get(entry.id) is some(done) {
+            (old self).is_due(entry, done.after, keys_of)
+          } else {
+            (old self).has(entry)
+          }
+      }
+    }
+
+    invariant every id, done in edits {
+      if is_up_to_date and not _rest.has(id) { (old self).is_due_every_key(done.after, keys_of) }
+    }
+
+    @exchange_each(change, keys_of)
   }
 }
 
+fn SortedRows.exchange_each(edit self, change: Edit<R>, keys_of: fn(R) -> List<K>) {
+  spec id = change.before?.id else change.after?.id
+  spec is_ready = (old self).is_sorted()
+    and (change.after is none or change.after?.id == id)
+    and every entry: Entry<R, K> {
+      id != entry.id or (old self).has(entry) == (old self).is_due(entry, change.before, keys_of)
+    }
+
+  claim @is_ordered_like(old self)
+  claim if is_ready { @is_sorted() }
+  claim if (old self).has_lawful_ordering() { (old self).is_due_every_key(change.after, keys_of) }
+  claim if is_ready {
+    every entry: Entry<R, K> {
+      @has(entry)
+        == if id == entry.id {
+          (old self).is_due(entry, change.after, keys_of)
+        } else {
+          (old self).has(entry)
+        }
+    }
+  }
+
+  leaving = @entries_for(change.before, keys_of)
+  arriving = @entries_for(change.after, keys_of)
+  prove if is_ready {
+    every entry in leaving { is_among(entry, leaving) and @has(entry) }
+  }
+
+  prove if is_ready {
+    every entry in arriving { is_among(entry, arriving) and id == entry.id }
+  }
+
+  @remove_all(leaving)
+  prove if is_ready {
+    every entry in @items() { @has(entry) and id != entry.id }
+  }
+
+  @add_all(arriving)
+}
+
 fn SortedRows.remove_all(edit self, leaving: [Entry<R, K>]) {
-  for entry in leaving { @remove(entry) }
+  spec is_ready = (old self).is_sorted()
+    and (old self).has_no_repeat_in(leaving)
+    and every entry in leaving { (old self).has(entry) }
+
+  claim @is_ordered_like(old self)
+  claim if is_ready {
+    @is_sorted() and every other: Entry<R, K> {
+      @has(other) == ((old self).has(other) and not is_among(other, leaving))
+    }
+  }
+
+  for done, entry in leaving {
+    invariant @is_ordered_like(old self)
+    invariant if is_ready {
+      @is_sorted() and every other: Entry<R, K> {
+        @has(other) == ((old self).has(other) and not is_among(other, leaving[..done]))
+      }
+    }
+
+    @remove(entry)
+  }
 }
 
 fn SortedRows.add_all(edit self, take arriving: List<Entry<R, K>>) {
-  for entry in take arriving { @add(entry) }
+  spec is_ready = (old self).is_sorted()
+    and (old self).has_no_repeat_in(old arriving)
+    and every entry in old arriving, other in (old self).items() { entry.id != other.id }
+
+  claim @is_ordered_like(old self)
+  claim if is_ready { @is_sorted() }
+  claim every other: Entry<R, K> {
+    @has(other) == ((old self).has(other) or is_among(other, old arriving))
+  }
+
+  for done, entry in take arriving {
+    invariant @is_ordered_like(old self)
+    invariant if is_ready { @is_sorted() }
+    invariant every other: Entry<R, K> {
+      @has(other) == ((old self).has(other) or is_among(other, (old arriving)[..done]))
+    }
+
+    @add(entry)
+  }
 }
 
 // Returns an entry for each different key of a row, in the index's order.
@@ -141,9 +356,25 @@ fn SortedRows.entries_for(
   row: Frozen<Row<R>>?,
   keys_of: fn(R) -> List<K>,
 ) -> List<Entry<R, K>> {
+  claim if @has_lawful_ordering() { @has_no_repeat_in(result) }
+  claim if @has_lawful_ordering() {
+    every entry: Entry<R, K> { is_among(entry, result) == @is_due(entry, row, keys_of) }
+  }
+
+  claim if @has_lawful_ordering() and row is some(present) {
+    @has_every_key_in(result, present.id, keys_of(present.record))
+  }
+
   present = row else return []
+  keys = @different_keys(keys_of(present.record))
+  spec all = keys
   var entries = List<Entry<R, K>>()
-  for key in take @different_keys(keys_of(present.record)) {
+  for done, key in take keys {
+    invariant entries.size == done
+    invariant every at, entry in entries {
+      identical(entry.key, all[at]) and identical(entry.row, present)
+    }
+
     entries.push(Entry { key, id: present.id, row: present })
   }
 
@@ -152,9 +383,46 @@ fn SortedRows.entries_for(
 
 // Sorts keys, and keeps just the first of any that tie. That relies on the sort being stable.
 fn SortedRows.different_keys(self, take keys: List<K>) -> List<K> {
+  claim if @has_lawful_ordering() {
+    every j in 0..result.size {
+      every i in 0..j { @precedes(result[i], result[j]) }
+    }
+  }
+
+  claim if @has_lawful_ordering() {
+    every key in result { @is_kept_from(old keys, key) }
+  }
+
+  claim if @has_lawful_ordering() {
+    every key in old keys {
+      any other in result { @is_same_key(other, key) }
+    }
+  }
+
   keys.sort_with((a, b) => @precedes(a, b))
+  spec sorted = keys
   var kept = List<K>()
-  for key in take keys {
+  for done, key in take keys {
+    invariant if @has_lawful_ordering() {
+      every j in 0..kept.size {
+        every i in 0..j { @precedes(kept[i], kept[j]) }
+      }
+    }
+
+    invariant if @has_lawful_ordering() {
+      every other in kept, at in done..sorted.size { not @precedes(sorted[at], other) }
+    }
+
+    invariant if @has_lawful_ordering() {
+      every other in kept { @is_kept_from(sorted, other) }
+    }
+
+    invariant if @has_lawful_ordering() {
+      every at in 0..done {
+        any other in kept { @is_same_key(other, sorted[at]) }
+      }
+    }
+
     if kept.last() is some(last) and not @precedes(last, key) { continue }
     kept.push(key)
   }

@@ -86,6 +86,15 @@ fn SortedRows.add(edit self, take entry: Entry<R, K>) {
     @is_valid() and @differs_only_at(old self, (old entry).id, old entry)
   }
 
+  claim if (old self).is_sorted()
+      and every other in (old self).items() { not @is_repeat(other, old entry) } {
+    @is_sorted()
+  }
+
+  claim every other: Entry<R, K> {
+    @has(other) == ((old self).has(other) or identical(other, old entry))
+  }
+
   // With `<=` for an ordering, a unique index would accept every key and find none.
   if @precedes(entry.key, entry.key) { panic("an index's ordering has to be strict, as `<` is") }
 
@@ -96,6 +105,11 @@ fn SortedRows.add(edit self, take entry: Entry<R, K>) {
 fn SortedRows.remove(edit self, entry: Entry<R, K>) {
   claim @is_ordered_like(old self)
   claim if (old self).is_valid() { @is_valid() and @differs_only_at(old self, entry.id, none) }
+  claim if (old self).is_sorted() and (old self).has(entry) {
+    @is_sorted() and every other: Entry<R, K> {
+      @has(other) == ((old self).has(other) and not identical(other, entry))
+    }
+  }
 
   _ = @entries.remove(@position_of(entry))
 }
