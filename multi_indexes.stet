@@ -262,6 +262,24 @@ fn SortedRows.make_edits_to_each(edit self, edits: Edits<R>, keys_of: fn(R) -> L
 
     @exchange_each(change, keys_of)
   }
+
+  prove every id, change in edits {
+    if is_up_to_date and change.after is some(row) {
+      @has_every_key_in(@items(), id, keys_of(row.record))
+    }
+  }
+
+  prove every entry in (old self).items() {
+    if is_up_to_date and not edits.has(entry.id) { (old self).has(entry) and @has(entry) }
+  }
+
+  prove every id: Id<R>, keys: List<K> {
+    if is_up_to_date
+        and not edits.has(id)
+        and (old self).has_every_key_in((old self).items(), id, keys) {
+      @has_every_key_in(@items(), id, keys)
+    }
+  }
 }
 
 fn SortedRows.exchange_each(edit self, change: Edit<R>, keys_of: fn(R) -> List<K>) {
