@@ -33,7 +33,7 @@ spec fn SortedRows.is_due(
   row: Frozen<Row<R>>?,
   keys_of: fn(R) -> List<K>,
 ) -> Bool {
-  identical(row, some(entry.row)) and @is_kept_from(keys_of(entry.row.record), entry.key)
+  identical(row, some(entry.row)) and @is_kept_from(keys_in(entry.row.record, keys_of), entry.key)
 }
 
 // Whether there's one entry for each different key of each stored row, and no other.
@@ -43,7 +43,9 @@ spec fn SortedRows.mirrors_each(self, stored: ById<R>, keys_of: fn(R) -> List<K>
       @has(entry) == @is_due(entry, stored.row_of(entry.id), keys_of)
     })
     and every id: Id<R> {
-      if stored.row_of(id) is some(row) { @has_every_key_in(@items(), id, keys_of(row.record)) }
+      if stored.row_of(id) is some(row) {
+        @has_every_key_in(@items(), id, keys_in(row.record, keys_of))
+      }
     }
 }
 
@@ -70,7 +72,7 @@ spec fn MultiUnique.forbids_rows(self, a: Frozen<Row<R>>?, b: Frozen<Row<R>>?) -
 // Whether each of a row's keys ties with that of an entry that it should have.
 spec fn SortedRows.is_due_every_key(self, row: Frozen<Row<R>>?, keys_of: fn(R) -> List<K>) -> Bool {
   present = row else return true
-  every key in keys_of(present.record) {
+  every key in keys_in(present.record, keys_of) {
     any entry: Entry<R, K> {
       @is_due(entry, row, keys_of) and @is_same_key(entry.key, key)
     }
@@ -107,4 +109,12 @@ proof fn shared_key_is_a_clash<R: Owned, K: Owned, P: Owned>(
   prove any x in a_entries, y in b_entries {
     x.id == a and y.id == b and rows.is_same_key(x.key, y.key)
   }
+}
+
+// A user's key function may not return, and a proof can only name such a call through an optional.
+fn returned_keys<R, K: Owned>(record: R, keys_of: fn(R) -> List<K>) -> List<K>? { keys_of(record) }
+
+spec fn keys_in<R, K: Owned>(record: R, keys_of: fn(R) -> List<K>) -> [K] {
+  keys = returned_keys(record, keys_of) else return []
+  keys
 }

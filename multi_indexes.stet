@@ -45,7 +45,9 @@ pub MultiUnique<R, K, P> is RecordIndex<R> {
   }
 
   spec fn forbids(self, a: R, b: R) -> Bool {
-    any first in @keys_of(a), second in @keys_of(b) { @sorted.is_same_key(first, second) }
+    any first in keys_in(a, @keys_of), second in keys_in(b, @keys_of) {
+      @sorted.is_same_key(first, second)
+    }
   }
 
   spec fn agrees_with(self, stored: ById<R>) -> Bool {
@@ -75,9 +77,9 @@ pub MultiUnique<R, K, P> is RecordIndex<R> {
           and (every other, change in edits { change.is_for(other) })
           and row_after(stored, edits, id) is some(row) {
         if edits.has(id) {
-          @sorted.has_every_key_in(arrivals, id, @keys_of(row.record))
+          @sorted.has_every_key_in(arrivals, id, keys_in(row.record, @keys_of))
         } else {
-          @sorted.has_every_key_in(@sorted.items(), id, @keys_of(row.record))
+          @sorted.has_every_key_in(@sorted.items(), id, keys_in(row.record, @keys_of))
         }
       }
     }
@@ -97,9 +99,9 @@ pub MultiUnique<R, K, P> is RecordIndex<R> {
           arrivals,
           edits,
           a,
-          @keys_of(first.record),
+          keys_in(first.record, @keys_of),
           b,
-          @keys_of(second.record),
+          keys_in(second.record, @keys_of),
         )
       }
     }
@@ -138,7 +140,7 @@ fn MultiUnique.arrivals(self, edits: Edits<R>) -> List<Entry<R, K>> {
 
   claim every id, change in edits {
     if is_ready and change.after is some(row) {
-      @sorted.has_every_key_in(result, id, @keys_of(row.record))
+      @sorted.has_every_key_in(result, id, keys_in(row.record, @keys_of))
     }
   }
 
@@ -155,7 +157,7 @@ fn MultiUnique.arrivals(self, edits: Edits<R>) -> List<Entry<R, K>> {
 
     invariant every id, done in edits {
       if is_ready and not _rest.has(id) and done.after is some(row) {
-        @sorted.has_every_key_in(entries, id, @keys_of(row.record))
+        @sorted.has_every_key_in(entries, id, keys_in(row.record, @keys_of))
       }
     }
 
@@ -265,7 +267,7 @@ fn SortedRows.make_edits_to_each(edit self, edits: Edits<R>, keys_of: fn(R) -> L
 
   prove every id, change in edits {
     if is_up_to_date and change.after is some(row) {
-      @has_every_key_in(@items(), id, keys_of(row.record))
+      @has_every_key_in(@items(), id, keys_in(row.record, keys_of))
     }
   }
 
@@ -380,7 +382,7 @@ fn SortedRows.entries_for(
   }
 
   claim if @has_lawful_ordering() and row is some(present) {
-    @has_every_key_in(result, present.id, keys_of(present.record))
+    @has_every_key_in(result, present.id, keys_in(present.record, keys_of))
   }
 
   present = row else return []
