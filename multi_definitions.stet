@@ -31,13 +31,13 @@ spec fn SortedRows.is_due(
   self,
   entry: Entry<R, K>,
   row: Frozen<Row<R>>?,
-  keys_of: fn(R) -> List<K>,
+  keys_of: fn(R) -> List<K>?,
 ) -> Bool {
   identical(row, some(entry.row)) and @is_kept_from(keys_in(entry.row.record, keys_of), entry.key)
 }
 
 // Whether there's one entry for each different key of each stored row, and no other.
-spec fn SortedRows.mirrors_each(self, stored: ById<R>, keys_of: fn(R) -> List<K>) -> Bool {
+spec fn SortedRows.mirrors_each(self, stored: ById<R>, keys_of: fn(R) -> List<K>?) -> Bool {
   @is_sorted()
     and (every entry: Entry<R, K> {
       @has(entry) == @is_due(entry, stored.row_of(entry.id), keys_of)
@@ -70,7 +70,11 @@ spec fn MultiUnique.forbids_rows(self, a: Frozen<Row<R>>?, b: Frozen<Row<R>>?) -
 }
 
 // Whether each of a row's keys ties with that of an entry that it should have.
-spec fn SortedRows.is_due_every_key(self, row: Frozen<Row<R>>?, keys_of: fn(R) -> List<K>) -> Bool {
+spec fn SortedRows.is_due_every_key(
+  self,
+  row: Frozen<Row<R>>?,
+  keys_of: fn(R) -> List<K>?,
+) -> Bool {
   present = row else return true
   every key in keys_in(present.record, keys_of) {
     any entry: Entry<R, K> {
@@ -111,10 +115,7 @@ proof fn shared_key_is_a_clash<R: Owned, K: Owned, P: Owned>(
   }
 }
 
-// A user's key function may not return, and a proof can only name such a call through an optional.
-fn returned_keys<R, K: Owned>(record: R, keys_of: fn(R) -> List<K>) -> List<K>? { keys_of(record) }
-
-spec fn keys_in<R, K: Owned>(record: R, keys_of: fn(R) -> List<K>) -> [K] {
-  keys = returned_keys(record, keys_of) else return []
+spec fn keys_in<R, K: Owned>(record: R, keys_of: fn(R) -> List<K>?) -> [K] {
+  keys = keys_of(record) else return []
   keys
 }

@@ -1,11 +1,14 @@
 // The kinds of index in which a record has a list of keys. They're types of their own, so that an
 // index with one key for each record never has to build a list.
+//
+// The stored key function has an optional result, as in the other kinds, though it's never none.
+// The prover can't otherwise follow a call of a function that it knows nothing about.
 
 part of multiindex
 
 // An index in which a record has any number of keys, and no two records share one.
 pub type MultiUnique<R: Owned, K: Owned, P: Owned = WholeKey> {
-  keys_of: fn(R) -> List<K>,
+  keys_of: fn(R) -> List<K>?,
   sorted: SortedRows<R, K, P>,
 }
 
@@ -13,7 +16,7 @@ pub fn MultiUnique.new<R, K, P: NoParts>(
   take keys_of: fn(R) -> List<K>,
   take precedes: fn(K, K) -> Bool,
 ) -> MultiUnique<R, K, P> {
-  MultiUnique { keys_of, sorted: SortedRows.new(precedes, P.new()) }
+  MultiUnique { keys_of: required_key(_, keys_of), sorted: SortedRows.new(precedes, P.new()) }
 }
 
 // Makes an index that has an ordering for each part of its keys.
@@ -21,7 +24,7 @@ pub fn MultiUnique.compound<R, K, P: TwoOrMoreParts<K>>(
   take keys_of: fn(R) -> List<K>,
   take parts: P,
 ) -> MultiUnique<R, K, P> {
-  MultiUnique { keys_of, sorted: SortedRows.new(parts.ordering(), parts) }
+  MultiUnique { keys_of: required_key(_, keys_of), sorted: SortedRows.new(parts.ordering(), parts) }
 }
 
 pub fn MultiUnique.get(self, key: K) -> read Row<R>? {
@@ -169,7 +172,7 @@ fn MultiUnique.arrivals(self, edits: Edits<R>) -> List<Entry<R, K>> {
 
 // An index in which a record has any number of keys, and any number of records may share one.
 pub type MultiGrouped<R: Owned, K: Owned, P: Owned = WholeKey> {
-  keys_of: fn(R) -> List<K>,
+  keys_of: fn(R) -> List<K>?,
   sorted: SortedRows<R, K, P>,
 }
 
@@ -177,7 +180,7 @@ pub fn MultiGrouped.new<R, K, P: NoParts>(
   take keys_of: fn(R) -> List<K>,
   take precedes: fn(K, K) -> Bool,
 ) -> MultiGrouped<R, K, P> {
-  MultiGrouped { keys_of, sorted: SortedRows.new(precedes, P.new()) }
+  MultiGrouped { keys_of: required_key(_, keys_of), sorted: SortedRows.new(precedes, P.new()) }
 }
 
 // Makes an index that has an ordering for each part of its keys.
@@ -185,7 +188,10 @@ pub fn MultiGrouped.compound<R, K, P: TwoOrMoreParts<K>>(
   take keys_of: fn(R) -> List<K>,
   take parts: P,
 ) -> MultiGrouped<R, K, P> {
-  MultiGrouped { keys_of, sorted: SortedRows.new(parts.ordering(), parts) }
+  MultiGrouped {
+    keys_of: required_key(_, keys_of),
+    sorted: SortedRows.new(parts.ordering(), parts),
+  }
 }
 
 // Returns a row for each record that has this key, in the order that they were inserted.
@@ -228,7 +234,7 @@ pub MultiGrouped<R, K, P> is RecordIndex<R> {
 }
 
 // Replaces all of each edited record's entries, since even a key that it keeps needs the new row.
-fn SortedRows.make_edits_to_each(edit self, edits: Edits<R>, keys_of: fn(R) -> List<K>) {
+fn SortedRows.make_edits_to_each(edit self, edits: Edits<R>, keys_of: fn(R) -> List<K>?) {
   spec is_up_to_date = (old self).is_sorted()
     and (every id, change in edits { change.is_for(id) })
     and every entry: Entry<R, K> {
@@ -284,7 +290,7 @@ fn SortedRows.make_edits_to_each(edit self, edits: Edits<R>, keys_of: fn(R) -> L
   }
 }
 
-fn SortedRows.exchange_each(edit self, change: Edit<R>, keys_of: fn(R) -> List<K>) {
+fn SortedRows.exchange_each(edit self, change: Edit<R>, keys_of: fn(R) -> List<K>?) {
   spec id = change.before?.id else change.after?.id
   spec is_ready = (old self).is_sorted()
     and (change.after is none or change.after?.id == id)
@@ -374,7 +380,7 @@ fn SortedRows.add_all(edit self, take arriving: List<Entry<R, K>>) {
 fn SortedRows.entries_for(
   self,
   row: Frozen<Row<R>>?,
-  keys_of: fn(R) -> List<K>,
+  keys_of: fn(R) -> List<K>?,
 ) -> List<Entry<R, K>> {
   claim if @has_lawful_ordering() { @has_no_repeat_in(result) }
   claim if @has_lawful_ordering() {
@@ -386,7 +392,7 @@ fn SortedRows.entries_for(
   }
 
   present = row else return []
-  keys = @different_keys(keys_of(present.record))
+  keys = @different_keys(keys_of(present.record) else return [])
   spec all = keys
   var entries = List<Entry<R, K>>()
   for done, key in take keys {
