@@ -31,20 +31,20 @@ spec fn SortedRows.is_due(
   self,
   entry: Entry<R, K>,
   row: Frozen<Row<R>>?,
-  keys_of: fn(R) -> List<K>?,
+  lister: KeyLister<R, K>,
 ) -> Bool {
-  identical(row, some(entry.row)) and @is_kept_from(keys_in(entry.row.record, keys_of), entry.key)
+  identical(row, some(entry.row)) and @is_kept_from(lister.keys_of(entry.row.record), entry.key)
 }
 
 // Whether there's one entry for each different key of each stored row, and no other.
-spec fn SortedRows.mirrors_each(self, stored: ById<R>, keys_of: fn(R) -> List<K>?) -> Bool {
+spec fn SortedRows.mirrors_each(self, stored: ById<R>, lister: KeyLister<R, K>) -> Bool {
   @is_sorted()
     and (every entry: Entry<R, K> {
-      @has(entry) == @is_due(entry, stored.row_of(entry.id), keys_of)
+      @has(entry) == @is_due(entry, stored.row_of(entry.id), lister)
     })
     and every id: Id<R> {
       if stored.row_of(id) is some(row) {
-        @has_every_key_in(@items(), id, keys_in(row.record, keys_of))
+        @has_every_key_in(@items(), id, lister.keys_of(row.record))
       }
     }
 }
@@ -70,16 +70,10 @@ spec fn MultiUnique.forbids_rows(self, a: Frozen<Row<R>>?, b: Frozen<Row<R>>?) -
 }
 
 // Whether each of a row's keys ties with that of an entry that it should have.
-spec fn SortedRows.is_due_every_key(
-  self,
-  row: Frozen<Row<R>>?,
-  keys_of: fn(R) -> List<K>?,
-) -> Bool {
+spec fn SortedRows.is_due_every_key(self, row: Frozen<Row<R>>?, lister: KeyLister<R, K>) -> Bool {
   present = row else return true
-  every key in keys_in(present.record, keys_of) {
-    any entry: Entry<R, K> {
-      @is_due(entry, row, keys_of) and @is_same_key(entry.key, key)
-    }
+  every key in lister.keys_of(present.record) {
+    any entry: Entry<R, K> { @is_due(entry, row, lister) and @is_same_key(entry.key, key) }
   }
 }
 
@@ -113,9 +107,4 @@ proof fn shared_key_is_a_clash<R: Owned, K: Owned, P: Owned>(
   prove any x in a_entries, y in b_entries {
     x.id == a and y.id == b and rows.is_same_key(x.key, y.key)
   }
-}
-
-spec fn keys_in<R, K: Owned>(record: R, keys_of: fn(R) -> List<K>?) -> [K] {
-  keys = keys_of(record) else return []
-  keys
 }

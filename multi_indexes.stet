@@ -1,14 +1,14 @@
 // The kinds of index in which a record has a list of keys. They're types of their own, so that an
 // index with one key for each record never has to build a list.
-//
-// The stored key function has an optional result, as in the other kinds, though it's never none.
-// The prover can't otherwise follow a call of a function that it knows nothing about.
 
 part of multiindex
 
+// A key function is passed around in this, since the prover loses track of a bare one.
+type KeyLister<R, K: Owned> { keys_of: fn(R) -> List<K> }
+
 // An index in which a record has any number of keys, and no two records share one.
 pub type MultiUnique<R: Owned, K: Owned, P: Owned = WholeKey> {
-  keys_of: fn(R) -> List<K>?,
+  lister: KeyLister<R, K>,
   sorted: SortedRows<R, K, P>,
 }
 
@@ -16,7 +16,7 @@ pub fn MultiUnique.new<R, K, P: NoParts>(
   take keys_of: fn(R) -> List<K>,
   take precedes: fn(K, K) -> Bool,
 ) -> MultiUnique<R, K, P> {
-  MultiUnique { keys_of: required_key(_, keys_of), sorted: SortedRows.new(precedes, P.new()) }
+  MultiUnique { lister: KeyLister { keys_of }, sorted: SortedRows.new(precedes, P.new()) }
 }
 
 // Makes an index that has an ordering for each part of its keys.
@@ -24,7 +24,7 @@ pub fn MultiUnique.compound<R, K, P: TwoOrMoreParts<K>>(
   take keys_of: fn(R) -> List<K>,
   take parts: P,
 ) -> MultiUnique<R, K, P> {
-  MultiUnique { keys_of: required_key(_, keys_of), sorted: SortedRows.new(parts.ordering(), parts) }
+  MultiUnique { lister: KeyLister { keys_of }, sorted: SortedRows.new(parts.ordering(), parts) }
 }
 
 pub fn MultiUnique.get(self, key: K) -> read Row<R>? {
@@ -44,17 +44,17 @@ pub fn MultiUnique.rows(self) -> Range<R, K, P> { @sorted.range() }
 
 pub MultiUnique<R, K, P> is RecordIndex<R> {
   spec fn is_like(self, other: MultiUnique<R, K, P>) -> Bool {
-    identical(@keys_of, other.keys_of) and @sorted.is_ordered_like(other.sorted)
+    identical(@lister, other.lister) and @sorted.is_ordered_like(other.sorted)
   }
 
   spec fn forbids(self, a: R, b: R) -> Bool {
-    any first in keys_in(a, @keys_of), second in keys_in(b, @keys_of) {
+    any first in @lister.keys_of(a), second in @lister.keys_of(b) {
       @sorted.is_same_key(first, second)
     }
   }
 
   spec fn agrees_with(self, stored: ById<R>) -> Bool {
-    @sorted.mirrors_each(stored, @keys_of) and @sorted.shares_no_key()
+    @sorted.mirrors_each(stored, @lister) and @sorted.shares_no_key()
   }
 
   fn find_clash(self, edits: Edits<R>) -> Clash<R>? {
@@ -80,9 +80,9 @@ pub MultiUnique<R, K, P> is RecordIndex<R> {
           and (every other, change in edits { change.is_for(other) })
           and row_after(stored, edits, id) is some(row) {
         if edits.has(id) {
-          @sorted.has_every_key_in(arrivals, id, keys_in(row.record, @keys_of))
+          @sorted.has_every_key_in(arrivals, id, @lister.keys_of(row.record))
         } else {
-          @sorted.has_every_key_in(@sorted.items(), id, keys_in(row.record, @keys_of))
+          @sorted.has_every_key_in(@sorted.items(), id, @lister.keys_of(row.record))
         }
       }
     }
@@ -102,9 +102,9 @@ pub MultiUnique<R, K, P> is RecordIndex<R> {
           arrivals,
           edits,
           a,
-          keys_in(first.record, @keys_of),
+          @lister.keys_of(first.record),
           b,
-          keys_in(second.record, @keys_of),
+          @lister.keys_of(second.record),
         )
       }
     }
@@ -123,7 +123,7 @@ pub MultiUnique<R, K, P> is RecordIndex<R> {
       }
     }
 
-    @sorted.make_edits_to_each(edits, @keys_of)
+    @sorted.make_edits_to_each(edits, @lister)
   }
 
   fn clear(edit self) { @sorted.entries = Tree.new() }
@@ -137,13 +137,13 @@ fn MultiUnique.arrivals(self, edits: Edits<R>) -> List<Entry<R, K>> {
   claim if is_ready { @sorted.has_no_repeat_in(result) }
   claim if is_ready {
     every entry in result {
-      edits.get(entry.id) is some(change) and @sorted.is_due(entry, change.after, @keys_of)
+      edits.get(entry.id) is some(change) and @sorted.is_due(entry, change.after, @lister)
     }
   }
 
   claim every id, change in edits {
     if is_ready and change.after is some(row) {
-      @sorted.has_every_key_in(result, id, keys_in(row.record, @keys_of))
+      @sorted.has_every_key_in(result, id, @lister.keys_of(row.record))
     }
   }
 
@@ -154,17 +154,17 @@ fn MultiUnique.arrivals(self, edits: Edits<R>) -> List<Entry<R, K>> {
       every entry in entries {
         not _rest.has(entry.id)
           and edits.get(entry.id) is some(done)
-          and @sorted.is_due(entry, done.after, @keys_of)
+          and @sorted.is_due(entry, done.after, @lister)
       }
     }
 
     invariant every id, done in edits {
       if is_ready and not _rest.has(id) and done.after is some(row) {
-        @sorted.has_every_key_in(entries, id, keys_in(row.record, @keys_of))
+        @sorted.has_every_key_in(entries, id, @lister.keys_of(row.record))
       }
     }
 
-    entries.append(@sorted.entries_for(change.after, @keys_of))
+    entries.append(@sorted.entries_for(change.after, @lister))
   }
 
   entries
@@ -172,7 +172,7 @@ fn MultiUnique.arrivals(self, edits: Edits<R>) -> List<Entry<R, K>> {
 
 // An index in which a record has any number of keys, and any number of records may share one.
 pub type MultiGrouped<R: Owned, K: Owned, P: Owned = WholeKey> {
-  keys_of: fn(R) -> List<K>?,
+  lister: KeyLister<R, K>,
   sorted: SortedRows<R, K, P>,
 }
 
@@ -180,7 +180,7 @@ pub fn MultiGrouped.new<R, K, P: NoParts>(
   take keys_of: fn(R) -> List<K>,
   take precedes: fn(K, K) -> Bool,
 ) -> MultiGrouped<R, K, P> {
-  MultiGrouped { keys_of: required_key(_, keys_of), sorted: SortedRows.new(precedes, P.new()) }
+  MultiGrouped { lister: KeyLister { keys_of }, sorted: SortedRows.new(precedes, P.new()) }
 }
 
 // Makes an index that has an ordering for each part of its keys.
@@ -188,10 +188,7 @@ pub fn MultiGrouped.compound<R, K, P: TwoOrMoreParts<K>>(
   take keys_of: fn(R) -> List<K>,
   take parts: P,
 ) -> MultiGrouped<R, K, P> {
-  MultiGrouped {
-    keys_of: required_key(_, keys_of),
-    sorted: SortedRows.new(parts.ordering(), parts),
-  }
+  MultiGrouped { lister: KeyLister { keys_of }, sorted: SortedRows.new(parts.ordering(), parts) }
 }
 
 // Returns a row for each record that has this key, in the order that they were inserted.
@@ -207,16 +204,16 @@ pub fn MultiGrouped.rows(self) -> Range<R, K, P> { @sorted.range() }
 
 pub MultiGrouped<R, K, P> is RecordIndex<R> {
   spec fn is_like(self, other: MultiGrouped<R, K, P>) -> Bool {
-    identical(@keys_of, other.keys_of) and @sorted.is_ordered_like(other.sorted)
+    identical(@lister, other.lister) and @sorted.is_ordered_like(other.sorted)
   }
 
   spec fn forbids(self, _a: R, _b: R) -> Bool { false }
-  spec fn agrees_with(self, stored: ById<R>) -> Bool { @sorted.mirrors_each(stored, @keys_of) }
+  spec fn agrees_with(self, stored: ById<R>) -> Bool { @sorted.mirrors_each(stored, @lister) }
 
   fn find_clash(self, edits: Edits<R>) -> Clash<R>? {
     // As in a Grouped, a key function that's going to panic should do so before anything changes.
     for _, change in edits {
-      if change.after is some(row) { _ = @keys_of(row.record) }
+      if change.after is some(row) { _ = @lister.keys_of(row.record) }
     }
 
     none
@@ -227,26 +224,26 @@ pub MultiGrouped<R, K, P> is RecordIndex<R> {
       if (old self).agrees_with(stored) and leads_to(stored, edits, next) { @agrees_with(next) }
     }
 
-    @sorted.make_edits_to_each(edits, @keys_of)
+    @sorted.make_edits_to_each(edits, @lister)
   }
 
   fn clear(edit self) { @sorted.entries = Tree.new() }
 }
 
 // Replaces all of each edited record's entries, since even a key that it keeps needs the new row.
-fn SortedRows.make_edits_to_each(edit self, edits: Edits<R>, keys_of: fn(R) -> List<K>?) {
+fn SortedRows.make_edits_to_each(edit self, edits: Edits<R>, lister: KeyLister<R, K>) {
   spec is_up_to_date = (old self).is_sorted()
     and (every id, change in edits { change.is_for(id) })
     and every entry: Entry<R, K> {
       if edits.get(entry.id) is some(change) {
-        (old self).has(entry) == (old self).is_due(entry, change.before, keys_of)
+        (old self).has(entry) == (old self).is_due(entry, change.before, lister)
       }
     }
 
   claim @is_ordered_like(old self)
   claim every stored: ById<R>, next: ById<R> {
-    if (old self).mirrors_each(stored, keys_of) and leads_to(stored, edits, next) {
-      @mirrors_each(next, keys_of)
+    if (old self).mirrors_each(stored, lister) and leads_to(stored, edits, next) {
+      @mirrors_each(next, lister)
     }
   }
 
@@ -257,7 +254,7 @@ fn SortedRows.make_edits_to_each(edit self, edits: Edits<R>, keys_of: fn(R) -> L
       every entry: Entry<R, K> {
         @has(entry)
           == if not _rest.has(entry.id) and edits.get(entry.id) is some(done) {
-            (old self).is_due(entry, done.after, keys_of)
+            (old self).is_due(entry, done.after, lister)
           } else {
             (old self).has(entry)
           }
@@ -265,15 +262,15 @@ fn SortedRows.make_edits_to_each(edit self, edits: Edits<R>, keys_of: fn(R) -> L
     }
 
     invariant every id, done in edits {
-      if is_up_to_date and not _rest.has(id) { (old self).is_due_every_key(done.after, keys_of) }
+      if is_up_to_date and not _rest.has(id) { (old self).is_due_every_key(done.after, lister) }
     }
 
-    @exchange_each(change, keys_of)
+    @exchange_each(change, lister)
   }
 
   prove every id, change in edits {
     if is_up_to_date and change.after is some(row) {
-      @has_every_key_in(@items(), id, keys_in(row.record, keys_of))
+      @has_every_key_in(@items(), id, lister.keys_of(row.record))
     }
   }
 
@@ -290,30 +287,30 @@ fn SortedRows.make_edits_to_each(edit self, edits: Edits<R>, keys_of: fn(R) -> L
   }
 }
 
-fn SortedRows.exchange_each(edit self, change: Edit<R>, keys_of: fn(R) -> List<K>?) {
+fn SortedRows.exchange_each(edit self, change: Edit<R>, lister: KeyLister<R, K>) {
   spec id = change.before?.id else change.after?.id
   spec is_ready = (old self).is_sorted()
     and (change.after is none or change.after?.id == id)
     and every entry: Entry<R, K> {
-      id != entry.id or (old self).has(entry) == (old self).is_due(entry, change.before, keys_of)
+      id != entry.id or (old self).has(entry) == (old self).is_due(entry, change.before, lister)
     }
 
   claim @is_ordered_like(old self)
   claim if is_ready { @is_sorted() }
-  claim if (old self).has_lawful_ordering() { (old self).is_due_every_key(change.after, keys_of) }
+  claim if (old self).has_lawful_ordering() { (old self).is_due_every_key(change.after, lister) }
   claim if is_ready {
     every entry: Entry<R, K> {
       @has(entry)
         == if id == entry.id {
-          (old self).is_due(entry, change.after, keys_of)
+          (old self).is_due(entry, change.after, lister)
         } else {
           (old self).has(entry)
         }
     }
   }
 
-  leaving = @entries_for(change.before, keys_of)
-  arriving = @entries_for(change.after, keys_of)
+  leaving = @entries_for(change.before, lister)
+  arriving = @entries_for(change.after, lister)
   prove if is_ready {
     every entry in leaving { is_among(entry, leaving) and @has(entry) }
   }
@@ -380,19 +377,19 @@ fn SortedRows.add_all(edit self, take arriving: List<Entry<R, K>>) {
 fn SortedRows.entries_for(
   self,
   row: Frozen<Row<R>>?,
-  keys_of: fn(R) -> List<K>?,
+  lister: KeyLister<R, K>,
 ) -> List<Entry<R, K>> {
   claim if @has_lawful_ordering() { @has_no_repeat_in(result) }
   claim if @has_lawful_ordering() {
-    every entry: Entry<R, K> { is_among(entry, result) == @is_due(entry, row, keys_of) }
+    every entry: Entry<R, K> { is_among(entry, result) == @is_due(entry, row, lister) }
   }
 
   claim if @has_lawful_ordering() and row is some(present) {
-    @has_every_key_in(result, present.id, keys_in(present.record, keys_of))
+    @has_every_key_in(result, present.id, lister.keys_of(present.record))
   }
 
   present = row else return []
-  keys = @different_keys(keys_of(present.record) else return [])
+  keys = @different_keys(lister.keys_of(present.record))
   spec all = keys
   var entries = List<Entry<R, K>>()
   for done, key in take keys {
