@@ -1,22 +1,27 @@
 # Notes
 
 ## Open questions
-None.
+- Should loading refuse data whose `next_id` is at or near the largest Int? It's just what a collection that had used up its ids would save, so any such limit would break rule 11. Today it loads, and once the ids run out an insert panics before changing anything, as in any collection.
 
 ## Rules that must always hold
 1. A lookup by key, range, group or prefix finds exactly what a scan of all the records would, in the index's order. That holds of every prefix that compiles, whatever the rows are.
 2. No two records ever share any key in a unique index. A record never clashes with itself.
 3. An edit or a batch that's refused changes nothing, so it neither takes nor frees any key.
 4. A conflict is real: the two records that it names would have shared a key in the index that it names. Only a batch's end result counts, so two records can swap a key.
-5. An edit changes only the records that it names, and a removed record's id never finds another record.
-6. Editing one record takes logarithmic time for each key that it had or gets in each index, whatever order the keys come in and however large a group is.
+5. An edit changes only the records that it names, and a removed record's id never finds another record, even after saving and loading.
+6. Editing one record takes logarithmic time for each key that it had or gets in each index, whatever order the keys come in and however large a group is. So does loading, for each key.
 7. Every lookup takes logarithmic time, whatever its key's parts are and however many rows match. So does each step from one key to the next.
 8. A prefix never panics, and an ordering is given only values that came from a record's key or from the caller.
 9. After any edits, an index has exactly one row for each different key of each record, and no other. Of keys that tie in a record's list, it has the first.
 10. Going through a range key by key visits exactly that range's rows, in the same order.
+11. Loading what was saved gives exactly the same records under the same ids, and all of these rules hold of a loaded collection.
+12. Loading never panics on bad data.
 
 ## Other rules
-- `insert` and `apply` choose the ids, so records can't be loaded under ids of the user's choosing. They count up from 1 in the order of insertion, and a refused edit uses none up.
+- `insert` and `apply` choose the ids. They count up in the order of insertion, from 1 in a new collection, and a refused edit uses none up.
+- Saved data has the next id too. A loaded collection counts on from that, or from just above its highest id if that's more.
+- An id above 9 × 10¹⁸ is refused, unless the saved next id is above it. Only an edit by hand makes such data, and it would leave too few ids for new records.
+- If saved data has several bad ids, loading names the lowest.
 - Rows with the same key come in the order of their ids, even after a record leaves a group and comes back.
 - A batch's changes count in order. A record's last change wins, and a change to a record that the batch has already removed fails with `Missing`.
 - `Missing` is reported before any conflict. If several indexes have a clash, the conflict names the first that's declared.
