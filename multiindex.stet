@@ -3,7 +3,7 @@
 pub module
 
 part definitions, drafts, indexes, key_parts, multi_definitions, multi_indexes, orderings, prefixes
-part range_keys, ranges, sorted_rows
+part range_keys, ranges, saving, sorted_rows
 
 import ./tree { Tree }
 

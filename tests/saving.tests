@@ -1,0 +1,182 @@
+// Examples of saving a collection and loading it again.
+
+import multiindex { BadId, Collection, Conflict, Id, Range, RecordIndex, Row, Saved }
+import multiindex { Grouped, MultiGrouped, MultiUnique, Unique, ascending }
+
+data Account { email: Text, team: Text = "red", tags: List<Text> = [], is_active: Bool = true }
+
+data Indexes {
+  email: Unique<Account, Text>,
+  team: Grouped<Account, Text>,
+  tags: MultiGrouped<Account, Text>,
+}
+
+data UniqueTeams {
+  email: Unique<Account, Text>,
+  team: Unique<Account, Text>,
+  tags: MultiGrouped<Account, Text>,
+}
+
+data UniqueTags {
+  email: Unique<Account, Text>,
+  team: Grouped<Account, Text>,
+  tags: MultiUnique<Account, Text>,
+}
+
+data OnlyTeams { team: Grouped<Account, Text> }
+
+type Accounts = Collection<Account, Indexes>
+
+fn active_email(account: Account) -> Text? {
+  if account.is_active { account.email } else { none }
+}
+
+fn email_of(account: Account) -> Text { account.email }
+fn team_of(account: Account) -> Text { account.team }
+fn tags_of(account: Account) -> List<Text> { account.tags }
+fn ignoring_case(a: Text, b: Text) -> Bool { a.lower_ascii() < b.lower_ascii() }
+
+fn indexes() -> Indexes {
+  Indexes {
+    email: Unique.partial(active_email, ignoring_case),
+    team: Grouped.new(team_of, ascending),
+    tags: MultiGrouped.new(tags_of, ignoring_case),
+  }
+}
+
+fn unique_teams() -> UniqueTeams {
+  Indexes { email, tags, .. } = indexes()
+  UniqueTeams { email, team: Unique.new(team_of, ascending), tags }
+}
+
+fn unique_tags() -> UniqueTags {
+  Indexes { email, team, .. } = indexes()
+  UniqueTags { email, team, tags: MultiUnique.new(tags_of, ignoring_case) }
+}
+
+fn ids<R: Owned, K: Owned>(range: Range<R, K>) -> List<Int> { range.map(row => Int(row.id)) }
+
+// Returns accounts 1, 3 and 4.
+fn three_accounts() -> Accounts {
+  var accounts = Accounts.new(indexes())
+  _ = accounts.insert(Account { email: "a@x", tags: ["tea", "Jam"] })
+  _ = accounts.insert(Account { email: "b@x", team: "blue", tags: ["tea"] })
+  _ = accounts.insert(Account { email: "c@x", tags: ["jam", "JAM"] })
+  _ = accounts.insert(Account { email: "A@X", team: "blue", is_active: false })
+  _ = accounts.remove(Id(2))
+  accounts
+}
+
+fn expect_three_accounts(accounts: Accounts) {
+  original = three_accounts()
+  expect ids(accounts.rows()) == [1, 3, 4]
+  expect original.rows().all(row => accounts.get(row.id) == row.record)
+  expect accounts.by.email.get("C@X")?.id == Id<Account>(3)
+  expect accounts.by.email.get("A@X")?.id == Id<Account>(1)
+  expect ids(accounts.by.team.group("red")) == [1, 3]
+  expect accounts.by.tags.rows().with_keys().map(((tag, row)) => "{tag} {row.id}")
+    == ["Jam 1", "jam 3", "tea 1"]
+}
+
+test "the records are loaded under the same ids, whichever order they're in" {
+  var saved = three_accounts().save()
+  if each(false, true) { saved.rows.reverse() }
+  expect_three_accounts(Accounts.load(saved, indexes()))
+}
+
+test "a loaded collection can be edited, apart from the one that was saved" {
+  original = three_accounts()
+  var loaded = Accounts.load(original.save(), original.by)
+  expect loaded.insert(Account { email: "C@x" }) fails conflict
+    and conflict.first.id == Id<Account>(3)
+    and conflict.second.id is none
+  expect loaded.insert(Account { email: "b@x" }) == Id<Account>(5)
+
+  _ = loaded.apply([
+    :replace(Id(1), Account { email: "c@x", tags: ["tea", "Jam"] }),
+    :replace(Id(3), Account { email: "a@x", tags: ["jam", "JAM"] }),
+  ])
+  expect loaded.by.email.get("a@x")?.id == Id<Account>(3)
+  expect_three_accounts(original)
+}
+
+test "a removed record's id isn't given out again after loading" {
+  var accounts = three_accounts()
+  for number in each(1, 4)..=4 { _ = accounts.remove(Id(number)) }
+  var loaded = Accounts.load(accounts.save(), indexes())
+  expect loaded.insert(Account { email: "d@x" }) == Id<Account>(5)
+}
+
+fn expect_clash<I: record of RecordIndex<Account>>(
+  saved: Saved<Account>,
+  take new_indexes: I,
+  expected: (Text, Int, Int),
+) {
+  (index, first, second) = expected
+  expect Collection<Account, I>.load(saved, new_indexes) fails Conflict(conflict)
+    and conflict.index == index
+    and conflict.first.id == Id<Account>(first)
+    and conflict.second.id == Id<Account>(second)
+}
+
+test "a clash in a new index names both saved ids, the lower one first" {
+  var saved = three_accounts().save()
+  if each(false, true) { saved.rows.reverse() }
+  every_email = Indexes { ..indexes(), email: Unique.new(email_of, ignoring_case) }
+  expect_clash(saved, unique_teams(), ("team", 1, 3))
+  expect_clash(saved, unique_tags(), ("tags", 1, 3))
+  expect_clash(saved, every_email, ("email", 1, 4))
+}
+
+test "indexes can be dropped" {
+  only_teams = OnlyTeams { team: Grouped.new(team_of, ascending) }
+  loaded = Collection<Account, OnlyTeams>.load(three_accounts().save(), only_teams)
+  expect ids(loaded.by.team.group("blue")) == [4]
+}
+
+test "an empty collection loads as one, even with indexes that have rows" {
+  var loaded = Accounts.load(Accounts.new(indexes()).save(), three_accounts().by)
+  expect loaded.size() == 0 and loaded.by.email.rows().is_empty()
+  expect loaded.by.team.rows().is_empty() and loaded.by.tags.rows().is_empty()
+  expect loaded.insert(Account { email: "a@x" }) == Id<Account>(1)
+}
+
+fn with_id_3_changed_to(number: Int) -> Saved<Account> {
+  var saved = three_accounts().save()
+  saved.rows[1].id = Id(number)
+  saved
+}
+
+test "a bad id is named, before any conflict" {
+  (number, words) = each(
+    (1, "is repeated"),
+    (4, "is repeated"),
+    (0, "is below 1"),
+    (Int.min_value(), "is below 1"),
+    (9_000_000_000_000_000_001, "leaves too few for new records"),
+    (Int.max_value(), "leaves too few for new records"),
+  )
+
+  var saved = with_id_3_changed_to(number)
+  if each(false, true) { saved.rows.reverse() }
+  expect Accounts.load(saved, indexes()) fails BadId(bad) and Int(bad.id) == number
+  expect Collection<Account, UniqueTeams>.load(saved, unique_teams()) fails BadId(problem)
+    and "{problem}" == "the saved id {number} {words}"
+}
+
+test "new ids are above one that was raised by hand, and can be saved and loaded in turn" {
+  number = each(5, 70, 9_000_000_000_000_000_000)
+  var loaded = Accounts.load(with_id_3_changed_to(number), indexes())
+  _ = loaded.insert(Account { email: "d@x" })
+  again = Accounts.load(loaded.save(), indexes())
+  expect ids(again.rows()) == [1, 4, number, number + 1]
+}
+
+test "a next id that's too low gives no id that's in use or below 1" {
+  next_id = Id<Account>(each(Int.min_value(), 0, 1))
+  var loaded = Accounts.load(Saved { ..three_accounts().save(), next_id }, indexes())
+  expect loaded.insert(Account { email: "d@x" }) == Id<Account>(5)
+
+  var empty = Accounts.load(Saved { rows: [], next_id }, indexes())
+  expect empty.insert(Account { email: "d@x" }) == Id<Account>(1)
+}
