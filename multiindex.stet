@@ -5,6 +5,7 @@ pub module
 part definitions, drafts, indexes, key_parts, multi_definitions, multi_indexes, orderings, prefixes
 part range_keys, ranges, saving, sorted_rows
 
+import json { Json }
 import ./tree { Tree }
 
 // Names a record for as long as it's in its collection, and is never given to another. Nothing ties

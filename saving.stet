@@ -6,6 +6,10 @@ part of multiindex
 // the newest records again if those had been removed.
 pub data Saved<R: Owned> { rows: List<Row<R>>, next_id: Id<R> = Id(1) }
 
+// Without `is_saved`, a record's version would be left out, and a later release wouldn't upgrade
+// it.
+Saved<R: Json> is Json { is_saved = true }
+
 // Saved data has a record that can't be loaded under its id.
 pub data BadId<R> { id: Id<R>, reason: IdProblem }
 

@@ -1,9 +1,12 @@
 // Examples of saving a collection and loading it again.
 
+import json { Json }
 import multiindex { BadId, Collection, Conflict, Id, Range, RecordIndex, Row, Saved }
 import multiindex { Grouped, MultiGrouped, MultiUnique, Unique, ascending }
 
 data Account { email: Text, team: Text = "red", tags: List<Text> = [], is_active: Bool = true }
+
+Account is Json
 
 data Indexes {
   email: Unique<Account, Text>,
@@ -78,10 +81,15 @@ fn expect_three_accounts(accounts: Accounts) {
     == ["Jam 1", "jam 3", "tea 1"]
 }
 
+fn through_json<R: Owned + Json>(saved: Saved<R>) -> Saved<R> {
+  json.decode<Saved<R>>(json.encode(saved))
+}
+
 test "the records are loaded under the same ids, whichever order they're in" {
   var saved = three_accounts().save()
   if each(false, true) { saved.rows.reverse() }
   expect_three_accounts(Accounts.load(saved, indexes()))
+  expect_three_accounts(Accounts.load(through_json(saved), indexes()))
 }
 
 test "a loaded collection can be edited, apart from the one that was saved" {
@@ -144,7 +152,7 @@ test "an empty collection loads as one, even with indexes that have rows" {
 fn with_id_3_changed_to(number: Int) -> Saved<Account> {
   var saved = three_accounts().save()
   saved.rows[1].id = Id(number)
-  saved
+  through_json(saved)
 }
 
 test "a bad id is named, before any conflict" {
@@ -179,4 +187,75 @@ test "a next id that's too low gives no id that's in use or below 1" {
 
   var empty = Accounts.load(Saved { rows: [], next_id }, indexes())
   expect empty.insert(Account { email: "d@x" }) == Id<Account>(1)
+}
+
+data NoIndexes {}
+
+// Saves the records, after removing the first.
+fn saved_from<R: Owned + Copy>(records: List<R>) -> Saved<R> {
+  var collection = Collection<R, NoIndexes>.new(NoIndexes {})
+  for record in records { _ = collection.insert(record) }
+  _ = collection.remove(Id(1))
+  collection.save()
+}
+
+// Users keep this in their files, so later versions have to read it.
+test "the JSON has the rows and the next id, which may be left out" {
+  expect json.encode(saved_from<Text>(["gull", "tern"]))
+    == `{"rows":[{"id":2,"record":"tern"}],"next_id":3}`
+
+  saved = json.decode<Saved<Text>>(`{"rows":[{"id":6,"record":"tern"}]}`)
+  var names = Collection<Text, NoIndexes>.load(saved, NoIndexes {})
+  expect names.get(Id(6)) == "tern" and names.insert("auk") == Id<Text>(7)
+}
+
+type Badge { holder_name: Text }
+Badge is Json { casing = :camel }
+
+type Pass = guest | staff(Badge)
+Pass is Json { tag = :member("type") }
+
+fn expect_json_keeps<R: Owned + Copy + Equal + Json>(records: List<R>) {
+  saved = saved_from(records)
+  expect through_json(saved) == saved
+}
+
+test "any record that has a JSON form comes back from JSON" (
+  badges: List<Badge>,
+  passes: List<Pass>,
+  optionals: List<Int?>,
+  tuples: List<(Text, List<Badge>)>,
+) {
+  expect_json_keeps(badges)
+  expect_json_keeps(passes)
+  expect_json_keeps(optionals)
+  expect_json_keeps(tuples)
+}
+
+data PriceV1 is Json { dollars: u32 }
+data Price { cents: Int }
+
+Price is Json {
+  version = 2
+  fn upgrade(take earlier: PriceV1) -> Price { Price { cents: Int(earlier.dollars) * 100 } }
+}
+
+test "a record's version is written, and an earlier one is upgraded" {
+  saved = json.decode<Saved<Price>>(`{"rows":[{"id":2,"record":{"dollars":3}}],"next_id":3}`)
+  expect json.encode(saved)
+    == `{"rows":[{"id":2,"record":{"stet_version":2,"cents":300}}],"next_id":3}`
+}
+
+data Column { cell: fn(Account) -> Text }
+
+test "records that have no JSON form are saved and loaded as a value" {
+  saved = saved_from<Column>([
+    Column { cell: team_of },
+    Column { cell: email_of },
+    Column { cell: team_of },
+  ])
+
+  columns = Collection<Column, NoIndexes>.load(saved, NoIndexes {})
+  expect ids(columns.rows()) == [2, 3]
+  expect columns.rows().map(row => row.record.cell(Account { email: "a@x" })) == ["a@x", "red"]
 }
