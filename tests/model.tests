@@ -4,7 +4,7 @@
 import multiindex {
   Change, Claimant, Collection, Conflict, Grouped, Id, Missing, Range, Row, Unique,
 }
-import multiindex { TwoParts, ascending, descending }
+import multiindex { BadId, Saved, TwoParts, ascending, descending }
 import random
 
 // The numbers are few, so that records often clash.
@@ -222,11 +222,12 @@ fn Model.changes_for(self, step: Step) -> List<Change<Member>> {
 }
 
 // Returns how many of the batches were accepted.
-fn run(batches: [List<Step>]) -> Int {
+fn run(batches: [List<Step>], reloads: Bool = false) -> Int {
   var members = no_members(), model = Model {}, accepted = 0
   for steps in batches {
     changes = steps.flat_map(step => model.changes_for(step))
     if apply_to_both(edit members, edit model, changes) { accepted += 1 }
+    if reloads { members = Members.load(members.save(), members.by) }
     expect_lookups_match_scans(members, model)
   }
 
@@ -259,4 +260,71 @@ test "a long run, which both accepts and refuses many batches, agrees with the m
   var rng = random.new(each(1, 2, 3))
   batches = List.filled_by(400, _ => List.filled_by(1 + rng.below(3), _ => random_step(edit rng)))
   expect 80 < run(batches) < 320
+}
+
+test "saving and loading after each batch changes no answer" (batches: List<List<Step>>) {
+  _ = run(batches, reloads: true)
+}
+
+fn lowest_bad_id(saved: Saved<Member>) -> Id<Member>? {
+  ids = saved.rows.map(row => row.id)
+  ids
+    .filter(id => {
+      is_too_high = Int(id) > 9 * 10.pow(18) and id >= saved.next_id
+      Int(id) < 1 or ids.count(other => other == id) > 1 or is_too_high
+    })
+    .min()
+}
+
+// Returns none if the data was refused, as it should have been.
+fn checked_load(saved: Saved<Member>) -> Members? {
+  bad_id = lowest_bad_id(saved)
+  clashing_index = Model { rows: saved.rows }.first_index_with_clash()
+  members = Members.load(saved, no_members().by) catch problem {
+    match problem {
+      BadId(bad) => expect bad_id == bad.id
+      Conflict(conflict) => {
+        expect bad_id is none and conflict.index == clashing_index
+        expect clash_in(conflict.index, conflict.first.record, conflict.second.record)
+        expect conflict.first.id is some(first)
+          and conflict.second.id is some(second)
+          and first < second
+          and saved.rows.has(Row { id: first, record: conflict.first.record })
+          and saved.rows.has(Row { id: second, record: conflict.second.record })
+      }
+    }
+
+    return none
+  }
+
+  expect bad_id is none and clashing_index is none
+  expect_rows(members.rows(), saved.rows.sorted_by(row => row.id))
+  members
+}
+
+test "any data is loaded or refused as the model says" (saved: Saved<Member>) {
+  _ = checked_load(saved)
+}
+
+test "data with small ids loads as a collection that agrees with the model" (
+  rows: List<(Small, Member)>,
+  next_id: Small,
+  steps: List<Step>,
+) {
+  saved = Saved<Member> {
+    rows: rows.map(((id, record)) => Row<Member> { id: Id(id), record }),
+    next_id: Id(next_id),
+  }
+
+  var members = checked_load(saved) else return
+  var model = Model {
+    rows: saved.rows.sorted_by(row => row.id),
+    inserted: max(next_id - 1, rows.map(row => Int(row.0)).max() else 0),
+  }
+
+  expect_lookups_match_scans(members, model)
+  for step in steps {
+    _ = apply_to_both(edit members, edit model, model.changes_for(step))
+    expect_lookups_match_scans(members, model)
+  }
 }
