@@ -20,12 +20,14 @@ LINES = f"""\
 var tickets = sold(each({SMALL}, {LARGE}), each(Arrival.all))
   make(edit tickets, each(Call.all))
   rotate_seats(edit tickets)
+  save_and_load(tickets)
 tasks = planned(each({SMALL}, {LARGE}))
   count_tasks(tasks, each(Search.all))
 numbers = counted(each({SMALL}, {LARGE}), each(0..16))
   count_ones(numbers, each(Prefix.all))
 var lists = tagged(each({SMALL}, {LARGE}))
   make_on_lists(edit lists, each(ListCall.all))
+  save_and_load(lists)
 """
 
 
@@ -47,19 +49,24 @@ def main():
     command = ["stet", "eval", "tests/work.tests", "--cost", "--json", "--for", "10m"]
     output = subprocess.run(command, input=LINES, stdout=subprocess.PIPE, text=True).stdout
     lines = map(work_by_case, json.loads(output)["lines"])
-    setup, calls, batch, planning, searches, counting, prefixes, tagging, list_calls = lines
+    setup, calls, batch, loading, planning, searches, counting, prefixes, *with_lists = lines
+    tagging, list_calls, list_loading = with_lists
 
     work = {}
     for (size, arrival, call), total in calls.items():
         work[size, f"{call}, {arrival}"] = total - setup[size, arrival]
     for (size, arrival), total in batch.items():
         work[size, f"each record of a batch, {arrival}"] = (total - setup[size, arrival]) // size
+    for (size, arrival), total in loading.items():
+        work[size, f"each record of a load, {arrival}"] = (total - setup[size, arrival]) // size
     for (size, search), total in searches.items():
         work[size, f"tasks by {search}"] = total - planning[size,]
     for (size, varied, prefix), total in prefixes.items():
         work[size, f"{prefix}, varying {int(varied):04b}"] = total - counting[size, varied]
     for (size, call), total in list_calls.items():
         work[size, f"{call}, with several keys"] = total - tagging[size,]
+    for (size,), total in list_loading.items():
+        work[size, "each record of a load, with several keys"] = (total - tagging[size,]) // size
 
     too_slow = []
     for name in [name for size, name in work if size == SMALL]:

@@ -3,7 +3,7 @@
 
 import multiindex { Change, Collection, Conflict, Grouped, Id, Missing, Unique }
 import multiindex { FourParts, ThreeParts, TwoParts, ascending, descending }
-import multiindex { MultiGrouped, MultiUnique }
+import multiindex { MultiGrouped, MultiUnique, RecordIndex }
 import random
 
 data Ticket { seat: Int, is_used: Bool = false }
@@ -166,8 +166,13 @@ fn rotate_seats(edit tickets: Tickets) {
   expect tickets.by.seat.get(0)?.id == last
 }
 
+fn save_and_load<R: Owned + Copy, I: Copy + record of RecordIndex<R>>(original: Collection<R, I>) {
+  expect Collection<R, I>.load(original.save(), original.by).size() == original.size()
+}
+
 test "each call that's measured does its job" {
   var tickets = sold(16, each(Arrival.all))
+  save_and_load(tickets)
   rotate_seats(edit tickets)
   make(edit tickets, each(Call.all))
 }
