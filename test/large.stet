@@ -1,7 +1,7 @@
 // Edits a large collection in the ways that would make a naive index take quadratic time, checks
 // the results, and prints how long each took. An argument sets the number of records.
 
-import multiindex { Change, Collection, Grouped, Id, Unique, ascending }
+import multiindex { Change, Collection, Grouped, Id, Saved, Unique, ascending }
 import random
 
 data Ticket { seat: Int, code: Text, is_used: Bool = false }
@@ -14,17 +14,39 @@ data Indexes {
 
 type Tickets = Collection<Ticket, Indexes>
 data WrongResult { step: Text }
+data SavedOrLoadedTooSlowly {}
 data ExpectedAtLeastTwoRecords {}
 
 fn seat_of(ticket: Ticket) -> Int { ticket.seat }
 fn code_of(ticket: Ticket) -> Text { ticket.code }
 fn is_used(ticket: Ticket) -> Bool { ticket.is_used }
 
+fn indexes() -> Indexes {
+  Indexes {
+    seat: Unique.new(seat_of, ascending),
+    code: Unique.new(code_of, ascending),
+    is_used: Grouped.new(is_used, ascending),
+  }
+}
+
 // `work` returns true if its results were right.
 fn timed<E>(step: Str, size: Size, work: fn() -> Bool fails E) {
   start = Clock.monotonic()
   if not work() { fail WrongResult { step } }
   Console.print("{step}: {(Clock.monotonic() - start).micros() * 1000 / size} ns a record")
+}
+
+fn save_and_load(tickets: Tickets) {
+  size = tickets.size()
+  start = Clock.monotonic()
+  var saved = Saved<Ticket> { rows: [] }
+  timed("save", size, () => {
+    saved = tickets.save()
+    saved.rows.size == size
+  })
+
+  timed("load", size, () => Tickets.load(saved, indexes()).by.code.rows().size() == size)
+  if Clock.monotonic() - start >= 10s * size.ceil_div(100_000) { fail SavedOrLoadedTooSlowly {} }
 }
 
 fn main() {
@@ -37,11 +59,7 @@ fn main() {
   var rng = random.new(1), shuffled = List.filled_by(size, number => number)
   rng.shuffle(edit shuffled)
   var ids = List<Id<Ticket>>()
-  var tickets = Tickets.new(Indexes {
-    seat: Unique.new(seat_of, ascending),
-    code: Unique.new(code_of, ascending),
-    is_used: Grouped.new(is_used, ascending),
-  })
+  var tickets = Tickets.new(indexes())
 
   timed("insert", size, () => {
     for seat, number in shuffled { ids.push(tickets.insert(Ticket { seat, code: "T{number}" })) }
@@ -63,6 +81,8 @@ fn main() {
 
     tickets.by.seat.get(0)?.id == ids.last()
   })
+
+  save_and_load(tickets)
 
   timed("remove", size, () => {
     shuffled.all(seat => tickets.remove(ids[seat]) is not none)

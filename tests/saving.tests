@@ -189,6 +189,19 @@ test "a next id that's too low gives no id that's in use or below 1" {
   expect empty.insert(Account { email: "d@x" }) == Id<Account>(1)
 }
 
+test "200,000 accounts with the odd ones removed load under their even ids" {
+  set_time_limit(120s)
+  var accounts = Accounts.new(indexes())
+  for n in 1..=200_000 {
+    _ = accounts.insert(Account { email: "{n}@x", team: "team {n % 7}", tags: ["tea", "{n % 99}"] })
+  }
+
+  for n in 1..=200_000 by 2 { _ = accounts.remove(Id(n)) }
+  loaded = Accounts.load(through_json(accounts.save()), indexes())
+  expect loaded.size() == 100_000
+  for n in 1..=200_000 { expect loaded.get(Id(n)) == accounts.get(Id(n)) }
+}
+
 data NoIndexes {}
 
 // Saves the records, after removing the first.
