@@ -153,13 +153,13 @@ spec fn Range.is_part_of(self, wider: Range<R, K, P>, passes: fn(K) -> Bool) -> 
     }
 }
 
-// Whether every index agrees with the records, and no id that's in use could be given out again.
+// Whether every index agrees with the records, and every id that's in use has been given out.
 pub spec fn Collection.is_valid(self) -> Bool {
   for part in I {
     if not @by[part].agrees_with(@by_id) { return false }
   }
 
-  is_keyed_by_id(@by_id) and @by_id.has_no_id_from(@next_id)
+  is_keyed_by_id(@by_id) and @by_id.has_ids_from_one_until(@next_id)
 }
 
 // Whether each index has the same key function and ordering as one of these.
@@ -177,8 +177,8 @@ spec fn is_keyed_by_id<R: Owned>(stored: ById<R>) -> Bool {
     and every id: Id<R> { (stored.entry_of(id)?.key else id) == id }
 }
 
-spec fn SortedRows.has_no_id_from(self, next_id: Id<R>) -> Bool {
-  every id: Id<R> { id < next_id or @entry_of(id) is none }
+spec fn SortedRows.has_ids_from_one_until(self, next_id: Id<R>) -> Bool {
+  Int(next_id) >= 1 and every id: Id<R> { 1 <= Int(id) < Int(next_id) or @entry_of(id) is none }
 }
 
 // Returns a record's row as it would be once the draft was committed.
@@ -191,9 +191,13 @@ spec fn Draft.record_of(self, stored: ById<R>, id: Id<R>) -> R? { @row_of(stored
 // Whether each edit starts from the row that's stored now, and no id in use could be given out
 // again.
 spec fn Draft.starts_from(self, stored: ById<R>) -> Bool {
-  is_keyed_by_id(stored) and stored.has_no_id_from(@next_id) and every id, change in @edits {
-    id < @next_id and change.is_for(id) and identical(change.before, stored.row_of(id))
-  }
+  is_keyed_by_id(stored)
+    and stored.has_ids_from_one_until(@next_id)
+    and every id, change in @edits {
+      1 <= Int(id) < Int(@next_id)
+        and change.is_for(id)
+        and identical(change.before, stored.row_of(id))
+    }
 }
 
 // Returns the first index that would have two records that it forbids. `record_at` gives the
@@ -255,7 +259,7 @@ spec fn Collection.differs_only_at(self, before: Collection<R, I>, id: Id<R>, re
 // Whether an id's record has been removed.
 spec fn Collection.has_retired(self, id: Id<R>) -> Bool { id < @next_id and @record_of(id) is none }
 
-spec fn Collection.revives_no_id_of(self, before: Collection<R, I>) -> Bool {
+pub spec fn Collection.revives_no_id_of(self, before: Collection<R, I>) -> Bool {
   every id: Id<R> {
     if before.has_retired(id) { @has_retired(id) }
   }

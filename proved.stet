@@ -2,7 +2,7 @@
 // module, so users can't import it.
 
 import ./multiindex { Change, Collection, Conflict, Grouped, Id, Missing, Range, Row, Unique }
-import ./multiindex { FourParts, ThreeParts, TwoParts, ascending, descending }
+import ./multiindex { FourParts, Saved, ThreeParts, TwoParts, ascending, descending }
 import ./multiindex { gets_what_it_includes, is_in_order }
 
 pub data Account { email: Text, level: Int, team: Text, desk: Int, is_active: Bool }
@@ -339,6 +339,37 @@ pub fn move_desk(edit accounts: Accounts, id: Id<Account>, desk: Int) {
       no_desk_is_shared(accounts, id, other, account.team, desk)
     }
   }
+}
+
+// Whatever the data is, all that's proved above holds of a collection that loads.
+pub fn load_accounts(saved: Saved<Account>) -> Accounts {
+  claim if succeeds {
+    is_sound(result) and every id: Id<Account> { result.record_of(id) == saved.record_of(id) }
+  }
+
+  claim if fails Conflict(conflict) { names_a_clash(conflict) }
+
+  Accounts.load(saved, indexes())
+}
+
+pub fn restart(accounts: Accounts) -> Accounts {
+  claim if is_sound(accounts) {
+    succeeds
+      and result.revives_no_id_of(accounts)
+      and every id: Id<Account> { result.record_of(id) == accounts.record_of(id) }
+  }
+
+  load_accounts(accounts.save())
+}
+
+// Nothing that refers to a saved or a removed account will find the new one.
+pub fn load_and_sign_up(saved: Saved<Account>, take account: Account) -> Id<Account> {
+  claim if succeeds {
+    result >= saved.next_id and every row in saved.rows { result > row.id }
+  }
+
+  var accounts = load_accounts(saved)
+  accounts.insert(account)
 }
 
 // A second sample, for prefixes of longer keys.

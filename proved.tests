@@ -41,3 +41,10 @@ test "the sample of longer keys can be searched by each length of prefix" {
   expect ids(tasks_in(tasks, "ACME")) == [3, 2, 1]
   expect ids(open_on(tasks, "ACME", 3)) == [2] and ids(done_on(tasks, "ACME", 3)) == [1]
 }
+
+test "the sample collection can be saved and loaded" {
+  var accounts = no_accounts()
+  make_call(edit accounts, :apply([:insert(ann), :insert(bo), :remove(Id(2))]))
+  expect ids(all_accounts(restart(accounts))) == [1]
+  expect load_and_sign_up(accounts.save(), bo) == Id<Account>(3)
+}

@@ -2,6 +2,7 @@
 // a pub module, so users can't import it.
 
 import ./multiindex { Change, Collection, Id, MultiGrouped, MultiUnique, Range, Row, ascending }
+import ./multiindex { Saved }
 
 pub data Member { addresses: List<Text>, clubs: List<Int> }
 
@@ -38,6 +39,30 @@ pub fn edit_members(edit members: Members, changes: [Change<Member>]) {
   claim if fails { identical(members, old members) }
 
   _ = members.apply(changes)
+}
+
+pub fn load_members(saved: Saved<Member>) -> Members {
+  claim if succeeds { are_sound(result) }
+
+  Members.load(saved, indexes())
+}
+
+pub fn reload_members(members: Members) -> Members {
+  claim if are_sound(members) {
+    succeeds and every id: Id<Member> { result.record_of(id) == members.record_of(id) }
+  }
+
+  prove every a: Id<Member>, b: Id<Member>, address: Text {
+    if are_sound(members)
+        and uses_address(members, a, address)
+        and uses_address(members, b, address) {
+      a == b
+    }
+  } by {
+    no_address_is_shared(members, a, b, address)
+  }
+
+  load_members(members.save())
 }
 
 spec fn uses_address(members: Members, id: Id<Member>, address: Text) -> Bool {
