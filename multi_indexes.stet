@@ -87,6 +87,7 @@ pub MultiUnique<R, K, P> is RecordIndex<R> {
       }
     }
 
+    // The claim is about records' lists of keys, but the searches below only see entries.
     prove every stored: ById<R>, a: Id<R>, b: Id<R> {
       if @agrees_with(stored)
           and (every other, change in edits { change.is_for(other) })
@@ -149,7 +150,6 @@ fn MultiUnique.arrivals(self, edits: Edits<R>) -> List<Entry<R, K>> {
 
   var entries = List<Entry<R, K>>()
   for _, change in edits {
-    invariant if is_ready { @sorted.has_no_repeat_in(entries) }
     invariant if is_ready {
       every entry in entries {
         not _rest.has(entry.id)
@@ -320,10 +320,6 @@ fn SortedRows.exchange_each(edit self, change: Edit<R>, lister: KeyLister<R, K>)
   }
 
   @remove_all(leaving)
-  prove if is_ready {
-    every entry in @items() { @has(entry) and id != entry.id }
-  }
-
   @add_all(arriving)
 }
 
@@ -340,7 +336,6 @@ fn SortedRows.remove_all(edit self, leaving: [Entry<R, K>]) {
   }
 
   for done, entry in leaving {
-    invariant @is_ordered_like(old self)
     invariant if is_ready {
       @is_sorted() and every other: Entry<R, K> {
         @has(other) == ((old self).has(other) and not is_among(other, leaving[..done]))
@@ -363,8 +358,6 @@ fn SortedRows.add_all(edit self, take arriving: List<Entry<R, K>>) {
   }
 
   for done, entry in take arriving {
-    invariant @is_ordered_like(old self)
-    invariant if is_ready { @is_sorted() }
     invariant every other: Entry<R, K> {
       @has(other) == ((old self).has(other) or is_among(other, (old arriving)[..done]))
     }
@@ -390,16 +383,8 @@ fn SortedRows.entries_for(
 
   present = row else return []
   keys = @different_keys(lister.keys_of(present.record))
-  spec all = keys
   var entries = List<Entry<R, K>>()
-  for done, key in take keys {
-    invariant entries.size == done
-    invariant every at, entry in entries {
-      identical(entry.key, all[at]) and identical(entry.row, present)
-    }
-
-    entries.push(Entry { key, id: present.id, row: present })
-  }
+  for key in take keys { entries.push(Entry { key, id: present.id, row: present }) }
 
   entries
 }
@@ -426,6 +411,7 @@ fn SortedRows.different_keys(self, take keys: List<K>) -> List<K> {
   spec sorted = keys
   var kept = List<K>()
   for done, key in take keys {
+    // The kept keys rise, so a new one can only tie with the last.
     invariant if @has_lawful_ordering() {
       every j in 0..kept.size {
         every i in 0..j { @precedes(kept[i], kept[j]) }

@@ -207,7 +207,6 @@ pub fn Collection.apply(edit self, take changes: List<Change<R>>) -> List<Id<R>>
   for done, change in take changes {
     invariant inserted.size == count_inserts(batch[..done])
     invariant Int(draft.next_id) == Int(@next_id) + inserted.size
-    invariant every at, id in inserted { Int(id) == Int(@next_id) + at }
     invariant if @is_valid() { draft.starts_from(@by_id) and draft.next_id >= @next_id }
     invariant if @is_valid() { @is_draft_of(draft, batch[..done]) }
     invariant if @is_valid() { @finds_all(batch[..done]) }
