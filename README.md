@@ -172,15 +172,58 @@ Declare the index with its parts, and pass the values that the closure filled in
 
 If the key was a record or nested pairs, or your ordering compared a later part first, have the key function return a tuple of the parts in the order that they're compared.
 
+## Saving and loading
+`save()` returns a `Saved { rows, next_id }`, which is plain data: a copy of each record with its id, and the id that the next record would get. `load(saved, indexes)` makes a collection of the same records under the same ids.
+
+```stet
+import json { Json }
+import you/multiindex { Collection, Saved, Unique, ascending }
+
+data Account is Json { email: Text }
+data Indexes { email: Unique<Account, Text> }
+type Accounts = Collection<Account, Indexes>
+
+fn email_of(account: Account) -> Text { account.email }
+fn indexes() -> Indexes { Indexes { email: Unique.new(email_of, ascending) } }
+
+fn main() {
+  var accounts = Accounts.new(indexes())
+  ann = accounts.insert(Account { email: "ann@x" })
+  _ = accounts.insert(Account { email: "bo@x" })
+  _ = accounts.remove(ann)
+
+  // Prints {"rows":[{"id":2,"record":{"email":"bo@x"}}],"next_id":3}
+  text = json.encode(accounts.save())
+  Console.print(text)
+
+  // Prints "bo@x is still account 2" and then "cy@x is account 3".
+  var loaded = Accounts.load(json.decode<Saved<Account>>(text), indexes())
+  if loaded.by.email.get("bo@x") is some(row) { Console.print("bo@x is still account {row.id}") }
+  cy = loaded.insert(Account { email: "cy@x" })
+  Console.print("cy@x is account {cy}")
+}
+```
+
+A `Saved` can be written as JSON whenever its records can. It then counts as one of your saved types, so run `stet accept` before a release. Other records can be saved and loaded as a value.
+
+The indexes may differ from those at saving, and the rows may be in any order. A new record's id is above those that were loaded, and is never that of a record that was removed before saving. If `next_id` is left out or is too low, new ids start just above the highest that was loaded.
+
+| Loading fails with | When |
+|-|-|
+| `BadId { id, reason }` | An id is `:repeated`, `:below_one` or `:too_high`. This comes before any conflict |
+| `Conflict { index, first, second }` | Two records clash in a unique index. It has both saved ids, the lower one first |
+
+An id is too high if it's above 9 × 10¹⁸ and isn't below `next_id`, which only happens if it was written by hand. It would leave too few ids for new records. Don't raise `next_id` that far either: it loads, but an insert panics once the ids reach the largest Int.
+
 ## Cost
-Each index is a balanced tree, and they all share one copy of each record. Editing a record takes logarithmic time for each of its old and new keys in each index. So does a lookup, however many rows it finds, each row that's read from a range, and each step from one key to the next.
+Each index is a balanced tree, and they all share one copy of each record. Editing a record takes logarithmic time for each of its old and new keys in each index. So does a lookup, however many rows it finds, each row that's read from a range, and each step from one key to the next. Saving takes logarithmic time for each record, and loading for each key.
 
-These rough times are from test/large.stet, which has three indexes and visits the records in random order.
+These rough times for each record are from test/large.stet, which has three indexes and visits the records in random order.
 
-| Records | Insert | Look up | Update | Remove |
-|-:|-:|-:|-:|-:|
-| 1,000 | 2 µs | 0.3 µs | 3 µs | 2 µs |
-| 1,000,000 | 5 µs | 2 µs | 14 µs | 12 µs |
+| Records | Insert | Look up | Update | Remove | Save | Load |
+|-:|-:|-:|-:|-:|-:|-:|
+| 1,000 | 2 µs | 0.3 µs | 3 µs | 2 µs | 0.05 µs | 1 µs |
+| 1,000,000 | 5 µs | 2 µs | 14 µs | 12 µs | 0.2 µs | 5 µs |
 
 The package goes through your record of indexes with Stet's *parts*, which are still experimental.
 
@@ -194,6 +237,8 @@ Stet proves generic code for the types that it's given. These are proved for the
 - `update` changes no other record. That it stores what its closure made, and when it's refused, are proved for one closure, which moves a desk and may fail.
 - A `Conflict` names the first index that has a clash, and two different records that clash in it, as the edit would have left them. After `insert`, `replace` or `update`, the edited record is `second`.
 - An edit or a batch that fails changes nothing, and a removed record's id never finds another.
+- What was saved always loads under the same indexes, as exactly the same records under the same ids. A removed record's id still never finds another.
+- Loading any data fails with `BadId` exactly when it has a bad id, and names one. Otherwise it fails with a `Conflict` exactly when two records clash, and names two that do by their saved ids. Otherwise it gives just the data's records under their ids, a new record's id is above those, and all the rules above hold of it.
 - Every tree stays balanced, so its depth is at most 2.41 × log₂(size + 1).
 
 For several keys, these are proved for the sample in proved_multi.stet, which has case-blind unique addresses and grouped clubs, and is edited by batches.
@@ -201,6 +246,7 @@ For several keys, these are proved for the sample in proved_multi.stet, which ha
 - After every batch, an index has exactly one row for each different key of each record, under the first of any that tie, and no other.
 - No two records share any key in a unique index. A batch whose changes all find their records is refused exactly when two would, and then changes nothing.
 - A lookup by key or group finds just what a scan would.
+- Those rules hold of a loaded collection too, and what was saved always loads as the same records under the same ids.
 
 Going through a range key by key is proved to visit exactly its rows, in the same order. Each step gives its first row's key, and just the rows left that tie with it. `with_keys` is proved to give each row with the key that it's under.
 
@@ -216,6 +262,9 @@ An ordering that says a key comes before itself panics. Nothing checks that your
 | Calls don't panic, and the rules hold for other records, keys and orderings | tests/model.tests, tests/narrowing.tests, tests/parts.tests, and with thousands of records tests/crowd.tests, which each compare with a list |
 | With several keys: single edits, compound keys, bounds, prefixes, the order of a conflict's records, and a record with 100,000 keys | tests/several_keys.tests, tests/work.tests |
 | Edits and lookups with several keys, and steps from key to key, take logarithmic time | test/work.py |
+| Saved data comes back from JSON, and loads under other indexes or with records that have no JSON form | tests/saving.tests |
+| Loading bad data doesn't panic, the lowest bad id is named, and a conflict has the lower id first | tests/saving.tests, tests/model.tests |
+| Saving and loading take logarithmic time for each key | test/work.py, test/large.stet |
 | Which of a batch's two records comes first in a `Conflict` | tests/model.tests |
 | An ordering is given only values from keys and lookups | tests/prefixes.tests |
 | A key function that panics does so before anything has changed | multiindex.tests |
