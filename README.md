@@ -228,17 +228,21 @@ These rough times for each record are from test/large.stet, which has three inde
 The package goes through your record of indexes with Stet's *parts*, which are still experimental.
 
 ## What's proved
-Stet proves generic code for the types that it's given. These are proved for the sample collection in proved.stet, and for calls that return without a panic. The sample has a partial unique index of case-blind emails, a grouped index, and a second unique index with a key of two parts. Prefixes of one, two and three parts are also proved for a second sample, whose keys have three and four. That file also shows how to prove them for your own types.
+Stet proves generic code only for the types that it's given, so these rules are proved for sample collections and not for yours. They cover calls that return without a panic. proved.stet shows how to prove them for your own types.
+
+The main sample, in that file, has a partial unique index of case-blind emails, a grouped index, and a unique index with a key of two parts. A second sample has keys of three and four parts, to cover each length of prefix.
 
 - After every edit, each index has exactly the records that have a key in it, and no two records share a key in a unique index.
 - A lookup by id, key, group, bound or prefix finds just what a scan would. Rows come in the index's order and then by id, or the opposite once reversed. A bound or a prefix keeps its range's other bounds and its direction.
-- A batch is judged by its end result, which is what making its changes one by one would leave. It fails with `Missing` exactly when a change names a record that's not there at that point, and names the first such id. Otherwise it fails with a `Conflict` exactly when two records in the end result would clash, and otherwise it stores that result and returns the new ids. So two records can always swap.
+- A batch fails with `Missing` exactly when a change names a record that's not there when its turn comes. It names the first such id.
+- Any other batch is judged by its end result, which is what making its changes one by one would leave. It fails with a `Conflict` if two records in that result would clash. If none would, it stores the result and returns the new ids. So two records can always swap.
 - `insert` and `replace` are refused on the same terms. They and `remove` change just the one record, as asked.
 - `update` changes no other record. That it stores what its closure made, and when it's refused, are proved for one closure, which moves a desk and may fail.
 - A `Conflict` names the first index that has a clash, and two different records that clash in it, as the edit would have left them. After `insert`, `replace` or `update`, the edited record is `second`.
 - An edit or a batch that fails changes nothing, and a removed record's id never finds another.
-- What was saved always loads under the same indexes, as exactly the same records under the same ids. A removed record's id still never finds another.
-- Loading any data fails with `BadId` exactly when it has a bad id, and names one. Otherwise it fails with a `Conflict` exactly when two records clash, and names two that do by their saved ids. Otherwise it gives just the data's records under their ids, a new record's id is above those, and all the rules above hold of it.
+- A `Saved` that hasn't been edited always loads under the same indexes, as exactly the same records under the same ids. A record that was removed before saving still never has its id given to another.
+- Any data that loads gives just its records, under their ids. A new record's id is above those, and the rules above hold from then on.
+- Loading fails with `BadId` exactly when the data has a bad id, and names one. Otherwise it fails with a `Conflict` exactly when two records clash, and names two that do by their saved ids. This is proved for the step inside `load` that checks the data. That `load` itself refuses just the same data, in the same way, is only tested.
 - Every tree stays balanced, so its depth is at most 2.41 × log₂(size + 1).
 
 For several keys, these are proved for the sample in proved_multi.stet, which has case-blind unique addresses and grouped clubs, and is edited by batches.
@@ -248,9 +252,12 @@ For several keys, these are proved for the sample in proved_multi.stet, which ha
 - A lookup by key or group finds just what a scan would.
 - Those rules hold of a loaded collection too, and what was saved always loads as the same records under the same ids.
 
-Going through a range key by key is proved to visit exactly its rows, in the same order. Each step gives its first row's key, and just the rows left that tie with it. `with_keys` is proved to give each row with the key that it's under.
+For reading keys, each step of a loop is proved. That the loop starts with the range that you called it on is only tested.
 
-The depth, the reading of keys, and that a loop visits just the rows that a range includes, are proved for records that are plain integers, since that code never looks at a record.
+- A step of `groups()` gives the next row's key, and just the rows left that tie with it. No row is skipped, repeated or moved.
+- A step of `with_keys()` gives the next row, with the key that it's under.
+
+Some code never looks at a record, so it's proved with plain integers as the records. That goes for a tree's depth, for reading keys, and for the rule that a loop visits just the rows in its range.
 
 ## What's checked at run time
 An ordering that says a key comes before itself panics. Nothing checks that your ordering is consistent in other ways.
@@ -263,7 +270,8 @@ An ordering that says a key comes before itself panics. Nothing checks that your
 | With several keys: single edits, compound keys, bounds, prefixes, the order of a conflict's records, and a record with 100,000 keys | tests/several_keys.tests, tests/work.tests |
 | Edits and lookups with several keys, and steps from key to key, take logarithmic time | test/work.py |
 | Saved data comes back from JSON, and loads under other indexes or with records that have no JSON form | tests/saving.tests |
-| Loading bad data doesn't panic, the lowest bad id is named, and a conflict has the lower id first | tests/saving.tests, tests/model.tests |
+| `load` refuses just the data that it should, doesn't panic, names the lowest bad id, and puts the lower id first in a conflict | tests/saving.tests, tests/model.tests |
+| `groups()` and `with_keys()` start with the range that they're called on | tests/narrowing.tests, tests/ranges.tests |
 | Saving and loading take logarithmic time for each key | test/work.py, test/large.stet |
 | Which of a batch's two records comes first in a `Conflict` | tests/model.tests |
 | An ordering is given only values from keys and lookups | tests/prefixes.tests |
