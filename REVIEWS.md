@@ -25,3 +25,23 @@ All of it ran in separate projects that added the package.
 ### What's called proved
 - Three slips, made together in a scratch copy, left every claim proved: `with_keys()` and `groups()` starting from the reversed range, and `load` naming an id that isn't in the data. The committed code is right in all three. README.md should call those parts only tested.
 - README.md offers proved.stet as the way to prove the rules for your own types. Copied into a user's project, all but two of its claims were proved. The search reached its limit on `desks_above`, which the other depends on.
+
+## 2027-01-07, at a926fb5
+**No bug found.** This review looked where the one above didn't. The code is the same, so that one's six items still stand.
+
+### For the owner to decide
+Both follow from Stet's own rules, so neither counts as a bug. But a user could run into them, and README.md mentions neither.
+
+1. **In `shared_state`, each edit takes linear time.** That's where Stet's guide tells a server to keep its accounts. Each change there copies the state, and copying a collection copies every index. With one unique index, `shared_state.change(Service, (state, _) => state.accounts.insert(account))` took 0.16 ms at 1,000 accounts, 21 ms at 100,000 and 234 ms at a million. Behind a plain `locked port`, the same insert took under 0.03 ms at each size. SPEC.md names an account service as a user, and README.md's "Cost" doesn't say what a copy costs.
+2. **Called from JavaScript, a key function that panics loses the whole collection.** NOTES.md says that such a panic comes before anything has changed. But if an exported method inserts the record into a collection in its handle, Stet closes that handle, and every later call throws "The handle is closed". That happened with each of the four kinds of index.
+
+### What was tried
+All of it ran in separate projects that added the package.
+
+- **Copies and half-read ranges.** 200,000 random batches went to five copies of a collection that kept branching from each other, some by loading under another copy's indexes. Every copy matched its own list. The indexes were a tuple, with a partial key of four parts and several keys of three, and had ties, NUL and emoji. Lookups chained up to five bounds, prefixes, reversals, `next()` calls and groups.
+- **Other targets.** 20,000 of those batches gave the same answers in JavaScript and in Wasm. In JavaScript, test/large.stet's times for each record hardly grow from 10,000 records to 100,000.
+- **Several callers.** Four cores raced to insert the same 20,000 emails through a `locked port`, while emptying copies of the collection. Each email went in once, in all five runs.
+- **Time and memory.** No kind of lookup slows down when each record holds 20,000 texts. Nor does `pairwise` or a compound index with a table of 100,000 entries bound into it. A million rounds of edits, refused edits and failed loads peaked at the same 14 MB as 10,000 did.
+- **Older programs.** One that declares its own `Saved` and `BadId`, and writes rows as JSON, releases with the package from before saving and from after. It prints the same, at the same speed, and needs no `stet accept`.
+- **Saved records.** These came back from JSON: tagged and untagged variants, tuples, generic and versioned records, private, renamed and flattened fields, decimals, and ids of their own type. Data whose `rows` is missing, misspelled or null is refused, and isn't read as empty. After `stet accept`, check refuses a renamed or newly required field in either of two saved record types. A `Saved` can be written as `Bytes` only inside a record of the user's own.
+- **Going round the indexes.** Swapping, assigning, clearing or moving out `by` doesn't compile. Nor does editing a collection inside its own `update` or a loop over `groups()`.
