@@ -1,7 +1,7 @@
 // Examples of saving a collection and loading it again.
 
 import json { Json }
-import multiindex { BadId, Collection, Conflict, Id, Range, RecordIndex, Row, Saved }
+import multiindex { BadId, Collection, Conflict, Id, IdProblem, Range, RecordIndex, Row, Saved }
 import multiindex { Grouped, MultiGrouped, MultiUnique, Unique, ascending }
 
 data Account { email: Text, team: Text = "red", tags: List<Text> = [], is_active: Bool = true }
@@ -170,6 +170,62 @@ test "a bad id is named, before any conflict" {
   expect Accounts.load(saved, indexes()) fails BadId(bad) and Int(bad.id) == number
   expect Collection<Account, UniqueTeams>.load(saved, unique_teams()) fails BadId(problem)
     and "{problem}" == "the saved id {number} {words}"
+}
+
+fn load_json(text: Str) -> Accounts {
+  Accounts.load(json.decode_saved<Saved<Account>>(text), indexes())
+}
+
+test "a next id that's lost or lowered is refused, and doesn't free a removed record's id" {
+  next_id = each("", `,"next_id":1`, `,"next_id":0`, `,"next_id":-3`)
+  expect load_json(`{"rows":[{"id":1,"record":{"email":"a"}}]` + next_id + "}") fails BadId(bad)
+    and bad == BadId<Account> { id: Id(1), reason: :too_high }
+    and "{bad}" == "the saved id 1 is too high, since the next id has to be above it"
+}
+
+test "the next insert gets the saved next id, which is 1 if it's left out" {
+  (text, expected) = each(
+    (`{"rows":[{"id":1,"record":{"email":"a"}}],"next_id":3}`, 3),
+    (`{"rows":[{"id":1,"record":{"email":"a"}}],"next_id":2}`, 2),
+    (`{"rows":[]}`, 1),
+  )
+
+  var loaded = load_json(text)
+  expect loaded.insert(Account { email: "b" }) == Id<Account>(expected)
+}
+
+// Returns data in which no two accounts clash.
+fn saved_under(numbers: [Int], next_id: Int) -> Saved<Account> {
+  Saved {
+    rows: List.filled_by(numbers.size, at => Row<Account> {
+      id: Id(numbers[at]),
+      record: Account { email: "{at}@x" },
+    }),
+    next_id: Id(next_id),
+  }
+}
+
+fn expect_bad_id(saved: Saved<Account>, number: Int, reason: IdProblem) {
+  expect Accounts.load(saved, indexes()) fails BadId(bad)
+    and bad == BadId<Account> { id: Id(number), reason }
+}
+
+test "the lowest bad id is named, whatever is wrong with the others" {
+  var clashing = saved_under([7, 2, 5], 5)
+  clashing.rows[0].record = clashing.rows[1].record
+  expect_bad_id(clashing, 5, :too_high)
+  expect_bad_id(saved_under([7, 2, 5], 5), 5, :too_high)
+  expect_bad_id(saved_under([7, 2, 2], 5), 2, :repeated)
+  expect_bad_id(saved_under([9, 0], 5), 0, :below_one)
+}
+
+test "only the next id decides how high an id may be" {
+  var loaded = Accounts.load(saved_under([7, 2, 5], 8), indexes())
+  expect loaded.insert(Account { email: "d@x" }) == Id<Account>(8)
+
+  huge = 9_000_000_000_000_000_000
+  expect_bad_id(saved_under([huge], 1), huge, :too_high)
+  expect ids(Accounts.load(saved_under([huge + 1], huge + 2), indexes()).rows()) == [huge + 1]
 }
 
 test "new ids are above one that was raised by hand, and can be saved and loaded in turn" {
