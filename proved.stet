@@ -2,7 +2,7 @@
 // module, so users can't import it.
 
 import ./multiindex { Change, Collection, Conflict, Grouped, Id, Missing, Range, Row, Unique }
-import ./multiindex { FourParts, Saved, ThreeParts, TwoParts, ascending, descending }
+import ./multiindex { BadId, FourParts, Saved, ThreeParts, TwoParts, ascending, descending }
 import ./multiindex { gets_what_it_includes, is_in_order }
 
 pub data Account { email: Text, level: Int, team: Text, desk: Int, is_active: Bool }
@@ -348,6 +348,9 @@ pub fn load_accounts(saved: Saved<Account>) -> Accounts {
   }
 
   claim if fails Conflict(conflict) { names_a_clash(conflict) }
+
+  // An id at or above the next one shows that the count of ids that were given out has been lost.
+  claim if any row in saved.rows { row.id >= saved.next_id } { fails BadId(_) }
 
   Accounts.load(saved, indexes())
 }

@@ -149,7 +149,7 @@ spec fn Saved.has_problem(self, id: Id<R>, problem: IdProblem) -> Bool {
       any i in 0..j { @rows[i].id == id and @rows[j].id == id }
     }
     :below_one => Int(id) < 1
-    :too_high => Int(id) > highest_id_by_hand and id >= @next_id
+    :too_high => id >= @next_id
   }
 }
 

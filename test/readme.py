@@ -1,6 +1,7 @@
 #!/usr/bin/env python3
 """Runs README.md's examples in a user's project, since users copy whatever those do."""
 
+import json
 import re
 import sys
 
@@ -28,14 +29,31 @@ def expect_unknown_name(project, text):
     expect(is_refused, True, f"Whether an unknown name is refused in {text}")
 
 
+def with_an_unknown_name(value):
+    """Yields the JSON with each name misspelled in turn, and with one added to each object."""
+    if isinstance(value, list):
+        for at, item in enumerate(value):
+            for changed in with_an_unknown_name(item):
+                yield value[:at] + [changed] + value[at + 1 :]
+    elif isinstance(value, dict):
+        yield value | {"extra": 1}
+        for name, item in value.items():
+            yield {other + "_" if other == name else other: value[other] for other in value}
+            for changed in with_an_unknown_name(item):
+                yield value | {name: changed}
+
+
 def check_unknown_names(project):
-    source = edited(example("Saving and loading"), "json.encode(accounts.save())", '"{Env.args()[0]}"')
-    project.build(source, "--dev")
+    source = example("Saving and loading")
+    project.build(edited(source, "json.encode(accounts.save())", '"{Env.args()[0]}"'), "--dev")
 
     text = '{"rows":[{"id":1,"record":{"email":"a"}}],"next_id":3}'
     expect(project.output_of("tmp/main", text), [text, "cy@x is account 3"], "Loading good data")
     expect_unknown_name(project, '{"rows":[],"nextid":3}')
     expect_unknown_name(project, text.replace('"a"', '"a","phone":"5"'))
+    for good in [text, '{"rows":[],"next_id":3}']:
+        for changed in with_an_unknown_name(json.loads(good)):
+            expect_unknown_name(project, json.dumps(changed))
 
 
 for check in [check_unknown_names]:

@@ -268,12 +268,7 @@ test "saving and loading after each batch changes no answer" (batches: List<List
 
 fn lowest_bad_id(saved: Saved<Member>) -> Id<Member>? {
   ids = saved.rows.map(row => row.id)
-  ids
-    .filter(id => {
-      is_too_high = Int(id) > 9 * 10.pow(18) and id >= saved.next_id
-      Int(id) < 1 or ids.count(other => other == id) > 1 or is_too_high
-    })
-    .min()
+  ids.filter(id => Int(id) < 1 or id >= saved.next_id or ids.count(other => other == id) > 1).min()
 }
 
 // Returns none if the data was refused, as it should have been.
@@ -306,9 +301,12 @@ test "any data is loaded or refused as the model says" (saved: Saved<Member>) {
   _ = checked_load(saved)
 }
 
+// Half of these are above every Small, so that much of the data loads.
+type NextId = Int where 0 <= it < 24
+
 test "data with small ids loads as a collection that agrees with the model" (
   rows: List<(Small, Member)>,
-  next_id: Small,
+  next_id: NextId,
   steps: List<Step>,
 ) {
   saved = Saved<Member> {
@@ -317,11 +315,7 @@ test "data with small ids loads as a collection that agrees with the model" (
   }
 
   var members = checked_load(saved) else return
-  var model = Model {
-    rows: saved.rows.sorted_by(row => row.id),
-    inserted: max(next_id - 1, rows.map(row => Int(row.0)).max() else 0),
-  }
-
+  var model = Model { rows: saved.rows.sorted_by(row => row.id), inserted: max(next_id - 1, 0) }
   expect_lookups_match_scans(members, model)
   for step in steps {
     _ = apply_to_both(edit members, edit model, model.changes_for(step))
