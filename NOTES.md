@@ -16,12 +16,12 @@
 10. Going through a range key by key visits exactly that range's rows, in the same order.
 11. Loading what was saved gives exactly the same records under the same ids, and all of these rules hold of a loaded collection.
 12. Loading never panics on bad data.
+13. Data loads only if its next id is above every record's id, and no new record gets an id below that next id.
 
 ## Other rules
 - `insert` and `apply` choose the ids. They count up in the order of insertion, from 1 in a new collection, and a refused edit uses none up.
-- Saved data has the next id too. A loaded collection counts on from that, or from just above its highest id if that's more.
-- An id above 9 × 10¹⁸ is refused, unless the saved next id is above it. Only an edit by hand makes such data, and it would leave too few ids for new records.
-- If saved data has several bad ids, loading names the lowest.
+- Data that has no rows loads whatever its next id is, and counts on from 1 if that's below 1.
+- An id that's bad in several ways is named as below 1 if it is, and otherwise as too high.
 - Rows with the same key come in the order of their ids, even after a record leaves a group and comes back.
 - A batch's changes count in order. A record's last change wins, and a change to a record that the batch has already removed fails with `Missing`.
 - `Missing` is reported before any conflict. If several indexes have a clash, the conflict names the first that's declared.

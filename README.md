@@ -197,7 +197,7 @@ fn main() {
   Console.print(text)
 
   // Prints "bo@x is still account 2" and then "cy@x is account 3".
-  var loaded = Accounts.load(json.decode<Saved<Account>>(text), indexes())
+  var loaded = Accounts.load(json.decode_saved<Saved<Account>>(text), indexes())
   if loaded.by.email.get("bo@x") is some(row) { Console.print("bo@x is still account {row.id}") }
   cy = loaded.insert(Account { email: "cy@x" })
   Console.print("cy@x is account {cy}")
@@ -206,14 +206,18 @@ fn main() {
 
 A `Saved` can be written as JSON whenever its records can. It then counts as one of your saved types, so run `stet accept` before a release. Other records can be saved and loaded as a value.
 
-The indexes may differ from those at saving, and the rows may be in any order. A new record's id is above those that were loaded, and is never that of a record that was removed before saving. If `next_id` is left out or is too low, new ids start just above the highest that was loaded.
+Read it with `json.decode_saved`, which refuses a name that it doesn't know, at any depth. `json.decode` would skip a misspelled `next_id`, or a record's field that the next save would then erase. So when you drop a field from a record, list it in the record's line for JSON, as in `removed = ["phone"]`.
+
+The indexes may differ from those at saving, and the rows may be in any order. Data loads only if its `next_id` is above every record's id, and one that's left out counts as 1. New ids count on from it, so none is that of a record that was removed before saving.
+
+That has a limit: a next id that's lowered or lost can't be noticed if it's still above every id. If accounts 1 and 2 were made and 2 was removed, data whose `next_id` was lowered from 3 to 2 loads, and id 2 is given out again. So does data that has no rows and has lost its `next_id`.
 
 | Loading fails with | When |
 |-|-|
-| `BadId { id, reason }` | An id is `:repeated`, `:below_one` or `:too_high`. This comes before any conflict |
+| `BadId { id, reason }` | An id is `:repeated`, `:below_one`, or `:too_high` because it isn't below `next_id`. It names the lowest bad id, and comes before any conflict |
 | `Conflict { index, first, second }` | Two records clash in a unique index. It has both saved ids, the lower one first |
 
-An id is too high if it's above 9 × 10¹⁸ and isn't below `next_id`, which only happens if it was written by hand. It would leave too few ids for new records. Don't raise `next_id` that far either: it loads, but an insert panics once the ids reach the largest Int.
+If an id is too high, restore `next_id` from a backup, or raise it above every id that was ever given out, and not just those that are left.
 
 ## Cost
 Each index is a balanced tree, and they all share one copy of each record. Editing a record takes logarithmic time for each of its old and new keys in each index. So does a lookup, however many rows it finds, each row that's read from a range, and each step from one key to the next. Saving takes logarithmic time for each record, and loading for each key.
@@ -241,7 +245,7 @@ The main sample, in that file, has a partial unique index of case-blind emails, 
 - A `Conflict` names the first index that has a clash, and two different records that clash in it, as the edit would have left them. After `insert`, `replace` or `update`, the edited record is `second`.
 - An edit or a batch that fails changes nothing, and a removed record's id never finds another.
 - A `Saved` that hasn't been edited always loads under the same indexes, as exactly the same records under the same ids. A record that was removed before saving still never has its id given to another.
-- Any data that loads gives just its records, under their ids. A new record's id is above those, and the rules above hold from then on.
+- Any data that loads has a next id above all its records' ids, and gives just those records, under their ids. No new record gets an id below that next id, and the rules above hold from then on.
 - Loading fails with `BadId` exactly when the data has a bad id, and names one. Otherwise it fails with a `Conflict` exactly when two records clash, and names two that do by their saved ids. This is proved for the step inside `load` that checks the data. That `load` itself refuses just the same data, in the same way, is only tested.
 - Every tree stays balanced, so its depth is at most 2.41 × log₂(size + 1).
 
@@ -271,6 +275,7 @@ An ordering that says a key comes before itself panics. Nothing checks that your
 | Edits and lookups with several keys, and steps from key to key, take logarithmic time | test/work.py |
 | Saved data comes back from JSON, and loads under other indexes or with records that have no JSON form | tests/saving.tests |
 | `load` refuses just the data that it should, doesn't panic, names the lowest bad id, and puts the lower id first in a conflict | tests/saving.tests, tests/model.tests |
+| The examples here, and that the one of saving refuses a name that it doesn't know | test/readme.py |
 | `groups()` and `with_keys()` start with the range that they're called on | tests/narrowing.tests, tests/ranges.tests |
 | Saving and loading take logarithmic time for each key | test/work.py, test/large.stet |
 | Which of a batch's two records comes first in a `Conflict` | tests/model.tests |
@@ -279,4 +284,4 @@ An ordering that says a key comes before itself panics. Nothing checks that your
 | Ids start at 1, a collection made from used indexes is empty, and the wording of messages | The example tests |
 | The compiler refuses a key function that uses a port, a key or a prefix of the wrong type, a prefix on an ordering of the whole key, and an edit that bypasses the indexes | test/misuse.sh |
 
-`stet test --scripts` runs them all. test/work.py needs Python 3.
+`stet test --scripts` runs them all. Those that end in .py need Python 3.

@@ -2,8 +2,8 @@
 
 part of multiindex
 
-// The rows may be in any order. Without `next_id`, a loaded collection would give out the ids of
-// the newest records again if those had been removed.
+// The rows may be in any order, and `next_id` has to be above all their ids. Without it, a loaded
+// collection would give out the ids of the newest records again if those had been removed.
 pub data Saved<R: Owned> { rows: List<Row<R>>, next_id: Id<R> = Id(1) }
 
 // Without `is_saved`, a record's version would be left out, and a later release wouldn't upgrade
@@ -20,14 +20,10 @@ BadId<R> is Shown {
     match @reason {
       :repeated => "the saved id {@id} is repeated"
       :below_one => "the saved id {@id} is below 1"
-      :too_high => "the saved id {@id} leaves too few for new records"
+      :too_high => "the saved id {@id} is too high, since the next id has to be above it"
     }
   }
 }
-
-// An id that was written by hand mustn't use up the rest, or an insert would overflow. This leaves
-// enough for a million inserts a second for 7,000 years.
-const highest_id_by_hand = 9_000_000_000_000_000_000
 
 // Returns a copy of each record with its id, in the order of the ids.
 pub fn Collection.save(self) -> Saved<R> {
@@ -65,7 +61,7 @@ fn Collection.fill(edit self, take saved: Saved<R>) fails BadId<R> | Conflict<R>
   claim @has_indexes_like(empty.by)
   claim if is_ready and succeeds {
     @is_valid()
-      and @next_id >= given.next_id
+      and Int(@next_id) == max(Int(given.next_id), 1)
       and every id: Id<R> { identical(@record_of(id), given.record_of(id)) }
   }
 
@@ -93,7 +89,10 @@ fn Saved.into_draft(take self) -> Draft<R> fails BadId<R> {
   spec given = old self
 
   claim if given.has_good_ids() { succeeds } else { fails bad and given.has_bad_id(bad) }
-  claim if succeeds { result.only_inserts() and result.next_id >= given.next_id }
+  claim if succeeds {
+    result.only_inserts() and Int(result.next_id) == max(Int(given.next_id), 1)
+  }
+
   claim if succeeds {
     every id: Id<R> {
       identical(result.edits.get(id)?.after?.record, given.record_of(id))
@@ -108,8 +107,8 @@ fn Saved.into_draft(take self) -> Draft<R> fails BadId<R> {
   var draft = Draft<R> { edits: Map(), next_id: max(@next_id, Id<R>(1)) }
   spec sorted = rows
   for done, row in take rows {
-    invariant draft.only_inserts() and draft.next_id >= given.next_id
-    invariant draft.next_id == given.next_id or Int(draft.next_id) <= highest_id_by_hand + 1
+    invariant draft.only_inserts()
+    invariant every at in 0..done { sorted[at].id < given.next_id }
     invariant every id, _ in draft.edits {
       any at in 0..done { sorted[at].id == id }
     }
@@ -125,11 +124,7 @@ fn Saved.into_draft(take self) -> Draft<R> fails BadId<R> {
     id = row.id
     if Int(id) < 1 { fail BadId { id, reason: :below_one } }
     if draft.edits.has(id) { fail BadId { id, reason: :repeated } }
-    if id >= draft.next_id {
-      if Int(id) > highest_id_by_hand { fail BadId { id, reason: :too_high } }
-      draft.next_id = id + 1
-    }
-
+    if id >= @next_id { fail BadId { id, reason: :too_high } }
     draft.edits[id] = Edit { before: none, after: Frozen.of(row) }
   }
 

@@ -56,6 +56,38 @@ def check_unknown_names(project):
             expect_unknown_name(project, json.dumps(changed))
 
 
-for check in [check_unknown_names]:
+# What each example prints, by its heading.
+OUTPUTS = {
+    "multiindex": [
+        "record 2 and record 1 would share a key in the index square",
+        "piece 1 is on square 7",
+        "white has piece 1",
+        "white has piece 2",
+    ],
+    "Several keys": [
+        "record 1 and a new record would share a key in the index address",
+        "jam: 1",
+        "tea: 2",
+        "a@x is account 1's",
+        "b@x is account 1's",
+        "c@x is account 2's",
+    ],
+    "Prefixes": ["Acme has 3 tasks", "task 2 is due", "task 1 is due"],
+    "Saving and loading": [
+        '{"rows":[{"id":2,"record":{"email":"bo@x"}}],"next_id":3}',
+        "bo@x is still account 2",
+        "cy@x is account 3",
+    ],
+}
+
+
+def check_outputs(project):
+    expect(README.count("```stet\n"), len(OUTPUTS), "The number of examples")
+    for heading, lines in OUTPUTS.items():
+        project.build(example(heading), "--dev")
+        expect(project.output_of("tmp/main"), lines, f"The example under {heading!r}")
+
+
+for check in [check_outputs, check_unknown_names]:
     with new_project() as project:
         check(project)

@@ -82,7 +82,7 @@ fn expect_three_accounts(accounts: Accounts) {
 }
 
 fn through_json<R: Owned + Json>(saved: Saved<R>) -> Saved<R> {
-  json.decode<Saved<R>>(json.encode(saved))
+  json.decode_saved<Saved<R>>(json.encode(saved))
 }
 
 test "the records are loaded under the same ids, whichever order they're in" {
@@ -161,8 +161,9 @@ test "a bad id is named, before any conflict" {
     (4, "is repeated"),
     (0, "is below 1"),
     (Int.min_value(), "is below 1"),
-    (9_000_000_000_000_000_001, "leaves too few for new records"),
-    (Int.max_value(), "leaves too few for new records"),
+    (5, "is too high, since the next id has to be above it"),
+    (9_000_000_000_000_000_001, "is too high, since the next id has to be above it"),
+    (Int.max_value(), "is too high, since the next id has to be above it"),
   )
 
   var saved = with_id_3_changed_to(number)
@@ -217,6 +218,8 @@ test "the lowest bad id is named, whatever is wrong with the others" {
   expect_bad_id(saved_under([7, 2, 5], 5), 5, :too_high)
   expect_bad_id(saved_under([7, 2, 2], 5), 2, :repeated)
   expect_bad_id(saved_under([9, 0], 5), 0, :below_one)
+  expect_bad_id(saved_under([7, 7], 5), 7, :too_high)
+  expect_bad_id(saved_under([0], 0), 0, :below_one)
 }
 
 test "only the next id decides how high an id may be" {
@@ -228,18 +231,20 @@ test "only the next id decides how high an id may be" {
   expect ids(Accounts.load(saved_under([huge + 1], huge + 2), indexes()).rows()) == [huge + 1]
 }
 
-test "new ids are above one that was raised by hand, and can be saved and loaded in turn" {
+test "an id that's raised by hand loads once the next id is raised too, and new ids count on" {
   number = each(5, 70, 9_000_000_000_000_000_000)
-  var loaded = Accounts.load(with_id_3_changed_to(number), indexes())
+  saved = with_id_3_changed_to(number)
+  expect_bad_id(saved, number, :too_high)
+
+  var loaded = Accounts.load(Saved { ..saved, next_id: Id(number + 1) }, indexes())
   _ = loaded.insert(Account { email: "d@x" })
   again = Accounts.load(loaded.save(), indexes())
   expect ids(again.rows()) == [1, 4, number, number + 1]
 }
 
-test "a next id that's too low gives no id that's in use or below 1" {
+test "a next id of 1 or less loads only with no records, and gives no id below 1" {
   next_id = Id<Account>(each(Int.min_value(), 0, 1))
-  var loaded = Accounts.load(Saved { ..three_accounts().save(), next_id }, indexes())
-  expect loaded.insert(Account { email: "d@x" }) == Id<Account>(5)
+  expect_bad_id(Saved { ..three_accounts().save(), next_id }, 1, :too_high)
 
   var empty = Accounts.load(Saved { rows: [], next_id }, indexes())
   expect empty.insert(Account { email: "d@x" }) == Id<Account>(1)
@@ -269,11 +274,11 @@ fn saved_from<R: Owned + Copy>(records: List<R>) -> Saved<R> {
 }
 
 // Users keep this in their files, so later versions have to read it.
-test "the JSON has the rows and the next id, which may be left out" {
+test "the JSON has the rows and the next id" {
   expect json.encode(saved_from<Text>(["gull", "tern"]))
     == `{"rows":[{"id":2,"record":"tern"}],"next_id":3}`
 
-  saved = json.decode<Saved<Text>>(`{"rows":[{"id":6,"record":"tern"}]}`)
+  saved = json.decode_saved<Saved<Text>>(`{"rows":[{"id":6,"record":"tern"}],"next_id":7}`)
   var names = Collection<Text, NoIndexes>.load(saved, NoIndexes {})
   expect names.get(Id(6)) == "tern" and names.insert("auk") == Id<Text>(7)
 }
@@ -310,7 +315,7 @@ Price is Json {
 }
 
 test "a record's version is written, and an earlier one is upgraded" {
-  saved = json.decode<Saved<Price>>(`{"rows":[{"id":2,"record":{"dollars":3}}],"next_id":3}`)
+  saved = json.decode_saved<Saved<Price>>(`{"rows":[{"id":2,"record":{"dollars":3}}],"next_id":3}`)
   expect json.encode(saved)
     == `{"rows":[{"id":2,"record":{"stet_version":2,"cents":300}}],"next_id":3}`
 }
