@@ -1,7 +1,7 @@
 # Notes
 
 ## Open questions
-- Should loading refuse data whose `next_id` is at or near the largest Int? It's just what a collection that had used up its ids would save, so any such limit would break rule 11. Today it loads, and once the ids run out an insert panics before changing anything, as in any collection.
+None.
 
 ## Rules that must always hold
 1. A lookup by key, range, group or prefix finds exactly what a scan of all the records would, in the index's order. That holds of every prefix that compiles, whatever the rows are.
@@ -15,7 +15,7 @@
 9. After any edits, an index has exactly one row for each different key of each record, and no other. Of keys that tie in a record's list, it has the first.
 10. Going through a range key by key visits exactly that range's rows, in the same order.
 11. Loading what was saved gives exactly the same records under the same ids, and all of these rules hold of a loaded collection.
-12. Loading never panics on bad data.
+12. Loading never panics on bad data. That covers only loading, and not the edits after it.
 13. Data loads only if its next id is above every record's id, and no new record gets an id below that next id.
 
 ## Other rules

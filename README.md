@@ -217,7 +217,7 @@ That has a limit: a next id that's lowered or lost can't be noticed if it's stil
 | `BadId { id, reason }` | An id is `:repeated`, `:below_one`, or `:too_high` because it isn't below `next_id`. It names the lowest bad id, and comes before any conflict |
 | `Conflict { index, first, second }` | Two records clash in a unique index. It has both saved ids, the lower one first |
 
-If an id is too high, restore `next_id` from a backup, or raise it above every id that was ever given out, and not just those that are left.
+If an id is too high, restore `next_id` from a backup, or raise it above every id that was ever given out, and not just those that are left. A next id at or near the largest Int loads, but once the ids run out an insert panics, before it has changed anything.
 
 ## Cost
 Each index is a balanced tree, and they all share one copy of each record. Editing a record takes logarithmic time for each of its old and new keys in each index. So does a lookup, however many rows it finds, each row that's read from a range, and each step from one key to the next. Saving takes logarithmic time for each record, and loading for each key.
@@ -280,7 +280,7 @@ An ordering that says a key comes before itself panics. Nothing checks that your
 | Saving and loading take logarithmic time for each key | test/work.py, test/large.stet |
 | Which of a batch's two records comes first in a `Conflict` | tests/model.tests |
 | An ordering is given only values from keys and lookups | tests/prefixes.tests |
-| A key function that panics does so before anything has changed | multiindex.tests |
+| A key function that panics does so before anything has changed, and so does an insert once the ids run out | multiindex.tests |
 | Ids start at 1, a collection made from used indexes is empty, and the wording of messages | The example tests |
 | The compiler refuses a key function that uses a port, a key or a prefix of the wrong type, a prefix on an ordering of the whole key, and an edit that bypasses the indexes | test/misuse.sh |
 

@@ -46,6 +46,25 @@ test "a key function that panics does so in the check, before any index is chang
   expect tasks.isolated(() => check_party_of(0)) fails tasks.StopReport { .. }
 }
 
+test "the last ids can be loaded, and then an insert panics while it's still a draft" {
+  sim.allow_panics(2)
+  last = Id<Text>(Int.max_value() - 1)
+  var names = Collection<Text, NoIndexes>.load(Saved { rows: [], next_id: last }, NoIndexes {})
+  expect names.insert("gull") == last
+
+  full = Collection<Text, NoIndexes>.load(names.save(), NoIndexes {})
+  expect full.get(last) == "gull"
+  expect tasks.isolated(() => {
+    var draft = full.draft()
+    draft.insert("tern")
+  }) fails tasks.StopReport { .. }
+
+  expect tasks.isolated(() => {
+    var again = copy full
+    again.insert("tern")
+  }) fails tasks.StopReport { .. }
+}
+
 fn at_most(a: Int, b: Int) -> Bool { a <= b }
 
 test "an ordering that isn't strict is caught by the first insert" {
