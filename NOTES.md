@@ -17,6 +17,7 @@ None.
 11. Loading what was saved gives exactly the same records under the same ids, and all of these rules hold of a loaded collection.
 12. Loading never panics on bad data. That covers only loading, and not the edits after it.
 13. Data loads only if its next id is above every record's id, and no new record gets an id below that next id.
+14. Everything that saving has written still loads, and a program that has recorded its saved types compiles with nothing to confirm or give up.
 
 ## Other rules
 - `insert` and `apply` choose the ids. They count up in the order of insertion, from 1 in a new collection, and a refused edit uses none up.

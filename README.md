@@ -275,6 +275,7 @@ An ordering that says a key comes before itself panics. Nothing checks that your
 | Edits and lookups with several keys, and steps from key to key, take logarithmic time | test/work.py |
 | Saved data comes back from JSON, and loads under other indexes or with records that have no JSON form | tests/saving.tests |
 | `load` refuses just the data that it should, doesn't panic, names the lowest bad id, and puts the lower id first in a conflict | tests/saving.tests, tests/model.tests |
+| A program that recorded its saved types with an earlier version has nothing to confirm | test/recorded_types.py |
 | The examples here, and that the one of saving refuses a name that it doesn't know | test/readme.py |
 | `groups()` and `with_keys()` start with the range that they're called on | tests/narrowing.tests, tests/ranges.tests |
 | Saving and loading take logarithmic time for each key | test/work.py, test/large.stet |
