@@ -88,6 +88,35 @@ def check_outputs(project):
         expect(project.output_of("tmp/main"), lines, f"The example under {heading!r}")
 
 
-for check in [check_outputs, check_unknown_names]:
+FIRST_RELEASES_MAIN = """\
+fn main() {
+  var accounts = Accounts.new(account_indexes()), prices = Prices.new(price_indexes())
+  _ = accounts.insert(Account { email: "ann@x" })
+  _ = prices.insert(Price { item: "tea", amount: 3 })
+  Console.print(Shop { accounts, prices }.to_json())
+}
+"""
+
+
+def check_upgrade(project):
+    """Has a release in dollars write the file, and the example's release in cents read it."""
+    later = example("Several collections in one file")
+    first = later.split("fn main()")[0] + FIRST_RELEASES_MAIN
+    first = re.sub(r"^data Price .*\n|^Price is Json {\n(.+\n)+", "", first, flags=re.M)
+    project.build(edited(first, "data PriceV1", "data Price"), "--dev")
+    project.output_of("stet", "accept")
+    [in_dollars] = project.output_of("tmp/main")
+
+    project.build(re.sub(r"text = `.*`( \+\s+`.*`)*", 'text = "{Env.args()[0]}"', later), "--dev")
+    project.output_of("stet", "accept")
+    price, in_cents = project.output_of("tmp/main", in_dollars)
+    expect(price, "price 1 is 300 cents", "The upgraded price")
+    expect(project.output_of("tmp/main", in_cents), [price, in_cents], "Loading it again")
+
+    for changed in with_an_unknown_name(json.loads(in_dollars)):
+        expect_unknown_name(project, json.dumps(changed))
+
+
+for check in [check_outputs, check_unknown_names, check_upgrade]:
     with new_project() as project:
         check(project)

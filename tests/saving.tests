@@ -320,6 +320,14 @@ test "a record's version is written, and an earlier one is upgraded" {
     == `{"rows":[{"id":2,"record":{"stet_version":2,"cents":300}}],"next_id":3}`
 }
 
+data Unmarked is Json { prices: Saved<Price> }
+
+// README.md warns of this. The upgrade is skipped, and no version is written for the next one.
+test "a Saved has no versions inside a record that doesn't say is_saved" {
+  text = `{"prices":{"rows":[{"id":2,"record":{"cents":3}}],"next_id":3}}`
+  expect json.encode(json.decode_saved<Unmarked>(text)) == text
+}
+
 data Column { cell: fn(Account) -> Text }
 
 test "records that have no JSON form are saved and loaded as a value" {
