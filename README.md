@@ -204,7 +204,7 @@ fn main() {
 }
 ```
 
-A `Saved` can be written as JSON whenever its records can. It then counts as one of your saved types, so run `stet accept` before a release. Other records can be saved and loaded as a value.
+A `Saved` can be written as JSON whenever its records can. On its own, it then counts as one of your saved types, so run `stet accept` before a release. Inside a record of yours, it needs one more line (see Several collections in one file). Other records can be saved and loaded as a value.
 
 Read it with `json.decode_saved`, which refuses a name that it doesn't know, at any depth. `json.decode` would skip a misspelled `next_id`, or a record's field that the next save would then erase. So when you drop a field from a record, list it in the record's line for JSON, as in `removed = ["phone"]`.
 
@@ -218,6 +218,79 @@ That has a limit: a next id that's lowered or lost can't be noticed if it's stil
 | `Conflict { index, first, second }` | Two records clash in a unique index. It has both saved ids, the lower one first |
 
 If an id is too high, restore `next_id` from a backup, or raise it above every id that was ever given out, and not just those that are left. A next id at or near the largest Int loads, but once the ids run out an insert panics, before it has changed anything.
+
+### Several collections in one file
+Put each `Saved` in a record of your own, and **write `is_saved = true` in that record's line for JSON**, from your first release on. Here a later release has changed its prices from dollars to cents.
+
+```stet
+import json { Json }
+import you/multiindex { Collection, Saved, Unique, ascending }
+
+data Account is Json { email: Text }
+data Price { item: Text, amount: Int }  // It's in cents.
+
+// This is Price as the first release had it, in dollars.
+data PriceV1 is Json { item: Text, amount: u32 }
+
+Price is Json {
+  version = 2
+  fn upgrade(take earlier: PriceV1) -> Price {
+    Price { item: earlier.item, amount: Int(earlier.amount) * 100 }
+  }
+}
+
+// This is the whole file. Without `is_saved`, the upgrade wouldn't run.
+data SavedShop { accounts: Saved<Account>, prices: Saved<Price> }
+SavedShop is Json { is_saved = true }
+
+data AccountIndexes { email: Unique<Account, Text> }
+data PriceIndexes { item: Unique<Price, Text> }
+type Accounts = Collection<Account, AccountIndexes>
+type Prices = Collection<Price, PriceIndexes>
+type Shop { accounts: Accounts, prices: Prices }
+
+fn email_of(account: Account) -> Text { account.email }
+fn item_of(price: Price) -> Text { price.item }
+fn account_indexes() -> AccountIndexes { AccountIndexes { email: Unique.new(email_of, ascending) } }
+fn price_indexes() -> PriceIndexes { PriceIndexes { item: Unique.new(item_of, ascending) } }
+
+fn Shop.to_json(self) -> Text {
+  json.encode(SavedShop { accounts: @accounts.save(), prices: @prices.save() })
+}
+
+// A function can't fail with both a Conflict<Account> and a Conflict<Price>, so each becomes this.
+data BadShop { problem: Text }
+
+fn Shop.from_json(text: Str) -> Shop {
+  saved = json.decode_saved<SavedShop>(text)
+  accounts = Accounts.load(saved.accounts, account_indexes()) catch e {
+    fail BadShop { problem: "in the accounts, {e}" }
+  }
+
+  prices = Prices.load(saved.prices, price_indexes()) catch e {
+    fail BadShop { problem: "in the prices, {e}" }
+  }
+
+  Shop { accounts, prices }
+}
+
+fn main() {
+  // The first release wrote this. A real program would use `io.read` and `io.save`.
+  text = `{"accounts":{"rows":[{"id":1,"record":{"email":"ann@x"}}],"next_id":2},`
+    + `"prices":{"rows":[{"id":1,"record":{"item":"tea","amount":3}}],"next_id":2}}`
+
+  // Prints "price 1 is 300 cents".
+  shop = Shop.from_json(text)
+  for row in shop.prices.rows() { Console.print("price {row.id} is {row.record.amount} cents") }
+
+  // The price is now written with "stet_version":2, so it won't be upgraded twice.
+  Console.print(shop.to_json())
+}
+```
+
+It's the outermost record that decides whether Stet reads and writes versions. If that one doesn't say `is_saved`, the `Saved` inside it doesn't help, and nor does `json.decode_saved`. No upgrade runs, so 3 dollars loads as 3 cents, and no version is written. The compiler lets that pass if the program also reads a `Saved<Price>` on its own somewhere.
+
+If you've released without the line, add it before any record gets a new version, and your files load as they are. If a file was saved without it by a release that had the new version, its prices have no version, and would be multiplied again. Put `"stet_version":2` in each of those that's already in cents, before a release that has the line reads it.
 
 ## Cost
 Each index is a balanced tree, and they all share one copy of each record. Editing a record takes logarithmic time for each of its old and new keys in each index. So does a lookup, however many rows it finds, each row that's read from a range, and each step from one key to the next. Saving takes logarithmic time for each record, and loading for each key.
@@ -276,7 +349,7 @@ An ordering that says a key comes before itself panics. Nothing checks that your
 | Saved data comes back from JSON, and loads under other indexes or with records that have no JSON form | tests/saving.tests |
 | `load` refuses just the data that it should, doesn't panic, names the lowest bad id, and puts the lower id first in a conflict | tests/saving.tests, tests/model.tests |
 | A program that recorded its saved types with an earlier version has nothing to confirm | test/recorded_types.py |
-| The examples here, and that the one of saving refuses a name that it doesn't know | test/readme.py |
+| The examples here print what they say. Those of saving refuse a name that they don't know, and a file of several collections is upgraded just once | test/readme.py |
 | `groups()` and `with_keys()` start with the range that they're called on | tests/narrowing.tests, tests/ranges.tests |
 | Saving and loading take logarithmic time for each key | test/work.py, test/large.stet |
 | Which of a batch's two records comes first in a `Conflict` | tests/model.tests |

@@ -78,6 +78,11 @@ OUTPUTS = {
         "bo@x is still account 2",
         "cy@x is account 3",
     ],
+    "Several collections in one file": [
+        "price 1 is 300 cents",
+        '{"accounts":{"rows":[{"id":1,"record":{"email":"ann@x"}}],"next_id":2},"prices":{"rows":'
+        '[{"id":1,"record":{"stet_version":2,"item":"tea","amount":300}}],"next_id":2}}',
+    ],
 }
 
 
@@ -92,7 +97,7 @@ FIRST_RELEASES_MAIN = """\
 fn main() {
   var accounts = Accounts.new(account_indexes()), prices = Prices.new(price_indexes())
   _ = accounts.insert(Account { email: "ann@x" })
-  _ = prices.insert(Price { item: "tea", amount: 3 })
+  _ = prices.insert(Price { item: "tea", amount: 3 }) catch _ { panic("it's the only one") }
   Console.print(Shop { accounts, prices }.to_json())
 }
 """
@@ -107,7 +112,7 @@ def check_upgrade(project):
     project.output_of("stet", "accept")
     [in_dollars] = project.output_of("tmp/main")
 
-    project.build(re.sub(r"text = `.*`( \+\s+`.*`)*", 'text = "{Env.args()[0]}"', later), "--dev")
+    project.build(re.sub(r"text = `.*`\s+\+ `.*`", 'text = "{Env.args()[0]}"', later), "--dev")
     project.output_of("stet", "accept")
     price, in_cents = project.output_of("tmp/main", in_dollars)
     expect(price, "price 1 is 300 cents", "The upgraded price")
