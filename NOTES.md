@@ -18,6 +18,7 @@ None.
 12. Loading never panics on bad data. That covers only loading, and not the edits after it.
 13. Data loads only if its next id is above every record's id, and no new record gets an id below that next id.
 14. Everything that saving has written still loads, and a program that has recorded its saved types compiles with nothing to confirm or give up.
+15. Under the package's orderings of floats, every lookup agrees with a scan, whatever the keys are.
 
 ## Other rules
 - `insert` and `apply` choose the ids. They count up in the order of insertion, from 1 in a new collection, and a refused edit uses none up.

@@ -50,7 +50,11 @@ demo/main.stet is a longer program, with case-blind emails and a compound index.
 
 Key functions and orderings are named functions, which the index stores. The compiler keeps them from using ports, so they always give the same answer for the same record. It also rejects a key of the wrong type, and an index of another record type.
 
-An ordering is `ascending`, `descending`, `pairwise(_, _, first, second)` for a pair, or your own `fn(K, K) -> Bool`. Yours has to act as `<` does, as for a sort, and must not panic. It's given only values from your records' keys and from your lookups. Two keys count as the same if neither comes before the other. One that says a key comes before itself panics at the first insert, but other faults, such as comparing floats that may be NaN, can give wrong answers.
+An ordering is `ascending`, `descending`, `pairwise(_, _, first, second)` for a pair, or your own `fn(K, K) -> Bool`.
+
+For F32 and F64, use `ascending_float` or `descending_float`, which work wherever an ordering does. Rising, NaN comes after infinity, and falling is just the opposite. All NaNs tie, and so do 0.0 and -0.0. For a key that has a float among its parts, pass one of them to `pairwise` or `TwoParts`.
+
+An ordering of your own is your responsibility. It has to act as `<` does on integers, as for a sort, and must not panic. It's given only values from your records' keys and from your lookups. Two keys count as the same if neither comes before the other. One that says a key comes before itself panics at the first insert, but other faults, such as `a < b` on floats that may be NaN, can give wrong answers.
 
 ## Edits
 | Call | What it does |
@@ -329,6 +333,11 @@ For several keys, these are proved for the sample in proved_multi.stet, which ha
 - A lookup by key or group finds just what a scan would.
 - Those rules hold of a loaded collection too, and what was saved always loads as the same records under the same ids.
 
+For floats, these are proved for the sample in proved_floats.stet, which has both orderings for both sizes, and is edited by batches.
+
+- After every batch, each index has exactly the collection's records, whatever their keys are.
+- A lookup by key or group, or of the values that are at least a given one, finds just what a scan would, with NaN as the highest value.
+
 For reading keys, each step of a loop is proved. That the loop starts with the range that you called it on is only tested.
 
 - A step of `groups()` gives the next row's key, and just the rows left that tie with it. No row is skipped, repeated or moved.
@@ -345,6 +354,7 @@ An ordering that says a key comes before itself panics. Nothing checks that your
 | Edits and lookups take logarithmic time, and so does each length of prefix, whichever parts vary. Their work is counted at 128 records and at 16,384, and may grow 2.5 times | test/work.py |
 | Calls don't panic, and the rules hold for other records, keys and orderings | tests/model.tests, tests/narrowing.tests, tests/parts.tests, and with thousands of records tests/crowd.tests, which each compare with a list |
 | With several keys: single edits, compound keys, bounds, prefixes, the order of a conflict's records, and a record with 100,000 keys | tests/several_keys.tests, tests/work.tests |
+| With floats: the other bounds, the order of rows, compound keys and several keys | tests/floats.tests |
 | Edits and lookups with several keys, and steps from key to key, take logarithmic time | test/work.py |
 | Saved data comes back from JSON, and loads under other indexes or with records that have no JSON form | tests/saving.tests |
 | `load` refuses just the data that it should, doesn't panic, names the lowest bad id, and puts the lower id first in a conflict | tests/saving.tests, tests/model.tests |
@@ -356,6 +366,6 @@ An ordering that says a key comes before itself panics. Nothing checks that your
 | An ordering is given only values from keys and lookups | tests/prefixes.tests |
 | A key function that panics does so before anything has changed, and so does an insert once the ids run out | multiindex.tests |
 | Ids start at 1, a collection made from used indexes is empty, and the wording of messages | The example tests |
-| The compiler refuses a key function that uses a port, a key or a prefix of the wrong type, a prefix on an ordering of the whole key, and an edit that bypasses the indexes | test/misuse.sh |
+| The compiler refuses a key function that uses a port, a key or a prefix of the wrong type, `ascending` on a float, a prefix on an ordering of the whole key, and an edit that bypasses the indexes | test/misuse.sh |
 
 `stet test --scripts` runs them all. Those that end in .py need Python 3.

@@ -7,6 +7,14 @@ part of multiindex
 pub fn ascending<K: Ordered + Key>(a: K, b: K) -> Bool { a < b }
 pub fn descending<K: Ordered + Key>(a: K, b: K) -> Bool { b < a }
 
+// For F32 and F64. Rising, NaN comes after infinity. All NaNs tie, and so do 0.0 and -0.0. These
+// ask for Number, since Float would let in vectors and leave out a `distinct F64`.
+pub fn ascending_float<F: Number>(a: F, b: F) -> Bool {
+  a < b or (F64(b).is_nan() and not F64(a).is_nan())
+}
+
+pub fn descending_float<F: Number>(a: F, b: F) -> Bool { ascending_float(b, a) }
+
 // Orders a compound key by its first part and then by its second, each in its own way. Leave out
 // the two keys, as in `pairwise(_, _, ascending, descending)`. For more parts, nest the pairs.
 pub fn pairwise<A, B>(

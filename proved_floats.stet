@@ -2,10 +2,7 @@
 // This isn't a pub module, so users can't import it.
 
 import ./multiindex { Change, Collection, Grouped, Id, Range, Row, Unique }
-
-// The package's orderings don't take floats, so a user writes these.
-fn ascending_float<F: Number>(a: F, b: F) -> Bool { a < b }
-fn descending_float<F: Number>(a: F, b: F) -> Bool { b < a }
+import ./multiindex { ascending_float, descending_float }
 
 pub data Reading { depth: F64, heat: F32 }
 

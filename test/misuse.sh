@@ -27,6 +27,7 @@ fn size_of(name: Text) -> Int { name.size }
 fn indexes() -> Indexes { Indexes { square: Unique.new(square_of, ascending) } }
 fn itself(file: File) -> File { file }
 fn with_size(file: File) -> (Text, Int, Int) { (file.0, file.1, file.0.size) }
+fn share_of(piece: Piece) -> F64 { 1.0 / F64(piece.square) }
 fn version_first(a: File, b: File) -> Bool { (a.1, a.0) < (b.1, b.0) }
 
 data Note { tags: List<Text> }
@@ -71,6 +72,7 @@ expect_refusal effect-not-allowed '_ = Indexes { square: Unique.new(square_of, a
 expect_refusal type-mismatch '_ = board.by.square.get("e4")'
 expect_refusal unmet-trait \
   '_ = Collection<Piece, OtherIndexes>.new(OtherIndexes { size: Unique.new(size_of, ascending) })'
+expect_refusal unmet-trait '_ = Unique<Piece, F64>.new(share_of, ascending)'
 expect_refusal private-field 'board.by = indexes()'
 expect_refusal immutable 'if edit board.by.square.get(1) is some(row) { row.record.square = 2 }'
 expect_refusal borrow-conflict 'for row in board.rows() { _ = board.remove(row.id) }'

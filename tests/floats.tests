@@ -1,11 +1,7 @@
 // Indexes whose keys are floats, which may be NaN, infinite or either zero.
 
 import multiindex { Collection, Grouped, Id, MultiGrouped, Range, Row, TwoParts, Unique }
-import multiindex { ascending, pairwise }
-
-// The package's orderings don't take floats, so a user writes these.
-fn ascending_float<F: Number>(a: F, b: F) -> Bool { a < b }
-fn descending_float<F: Number>(a: F, b: F) -> Bool { b < a }
+import multiindex { ascending, ascending_float, descending_float, pairwise }
 
 fn itself<T: Copy>(value: T) -> T { value }
 
@@ -149,3 +145,7 @@ test "every lookup by a float agrees with a scan" (steps: List<Reading>) {
     expect_lookups_match_scans(readings.by, rows)
   }
 }
+
+type Celsius = distinct F64
+
+test "a distinct float has the same orderings" { expect_a_place_for_nan(value => Celsius(value)) }
