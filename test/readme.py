@@ -122,6 +122,40 @@ def check_upgrade(project):
         expect_unknown_name(project, json.dumps(changed))
 
 
-for check in [check_outputs, check_unknown_names, check_upgrade]:
+RACING_MAIN = """\
+fn main() {
+  var accounts = Accounts.new(indexes())
+  for n in 0..1_000_000 { _ = accounts.insert(Account { email: "{n}@x" }) }
+
+  with Members = Directory { accounts } {
+    start = Clock.monotonic()
+    cores.each(2, _ => {
+      for n in 0..5000 {
+        email = "{n * 200}@y"
+        if Members.sign_up(Account { email }) is some(id) { Console.print("{id} {email}") }
+        if Members.find(email) is none { panic("an account was lost") }
+      }
+    })
+
+    Console.print("{Members.size()} {(Clock.monotonic() - start).ms()}")
+  }
+}
+"""
+
+
+def check_sharing(project):
+    """Has two cores race to add the same emails to a million accounts."""
+    project.build(example("Sharing a collection between cores").split("fn main()")[0] + RACING_MAIN)
+    lines = [line.split() for line in project.output_of("timeout", "120", "tmp/main")]
+    [(size, ms)] = [line for line in lines if "@" not in line[1]]
+    added = sorted((int(id), email) for id, email in lines if "@" in email)
+    expect(added, [(1_000_001 + n, f"{n * 200}@y") for n in range(5000)], "What went in")
+    expect(int(size), 1_005_000, "The number of accounts")
+
+    # This takes some tens of milliseconds, and would take most of an hour if each call made a copy.
+    expect(int(ms) < 1000, True, f"Whether {ms} ms is under a second")
+
+
+for check in [check_outputs, check_unknown_names, check_upgrade, check_sharing]:
     with new_project() as project:
         check(project)
