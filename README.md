@@ -297,7 +297,7 @@ It's the outermost record that decides whether Stet reads and writes versions. I
 If you've released without the line, add it before any record gets a new version, and your files load as they are. If a file was saved without it by a release that had the new version, its prices have no version, and would be multiplied again. Put `"stet_version":2` in each of those that's already in cents, before a release that has the line reads it.
 
 ## Cost
-Each index is a balanced tree, and they all share one copy of each record. Editing a record takes logarithmic time for each of its old and new keys in each index. So does a lookup, however many rows it finds, each row that's read from a range, and each step from one key to the next. Saving takes logarithmic time for each record, and loading for each key.
+Each index is a balanced tree, and they all share one copy of each record. Editing a record takes logarithmic time for each of its old and new keys in each index. So does a lookup, however many rows it finds, each row that's read from a range, and each step from one key to the next. Saving takes logarithmic time for each record, and loading for each key. Copying a collection takes linear time (see Copies).
 
 These rough times for each record are from test/large.stet, which has three indexes and visits the records in random order.
 
@@ -307,6 +307,60 @@ These rough times for each record are from test/large.stet, which has three inde
 | 1,000,000 | 5 µs | 2 µs | 14 µs | 12 µs | 0.2 µs | 5 µs |
 
 The package goes through your record of indexes with Stet's *parts*, which are still experimental.
+
+### Copies
+**A copy of a collection takes linear time and memory.** It shares the records, but copies every index, with all of its keys. With one index of emails, that's about 0.1 ms at 1,000 records, 20 ms at 100,000 and 200 ms at a million. So edits are only logarithmic if nothing copies the collection for each one. Stet makes a copy, without being asked, in these places:
+
+- **In every `shared_state.change`,** which works on a draft of the state. That's so even if the change doesn't touch the collection. If the collection is a row of a `Table`, it's copied by each change that edits that row.
+- When you store a collection and go on using the original: in a `var`, a record, a list or a `take` parameter. That goes for its `by` too, so give `new` and `load` fresh indexes.
+- When a function or a port's operation returns a collection that it doesn't own, such as a field of `self`.
+- In `Frozen.edit_value`, if another `Frozen` shares the collection.
+
+Passing a collection as a plain or an `edit` parameter copies nothing. `stet check FILE NAME --copies` shows where a function copies.
+
+### Sharing a collection between cores
+Keep it behind a `locked port`, and not in `shared_state`. Its methods edit the collection in place, in logarithmic time. They need no draft, since an edit or a batch that's refused changes nothing.
+
+```stet
+import cores
+import you/multiindex { Collection, Id, Unique, ascending }
+
+data Account { email: Text }
+data Indexes { email: Unique<Account, Text> }
+type Accounts = Collection<Account, Indexes>
+
+fn email_of(account: Account) -> Text { account.email }
+fn indexes() -> Indexes { Indexes { email: Unique.new(email_of, ascending) } }
+
+type Directory { accounts: Accounts }
+
+// Returns none if the email is taken.
+fn Directory.sign_up(edit self, take account: Account) -> Id<Account>? {
+  @accounts.insert(account) catch _ { none }
+}
+
+// This returns a copy of one record, and never the collection.
+fn Directory.find(self, email: Text) -> Account? { @accounts.by.email.get(email)?.record }
+fn Directory.size(self) -> Size { @accounts.size() }
+
+// Each call holds the lock from start to finish.
+locked port Members = Directory { sign_up, find, size }
+
+fn main() {
+  // The `with` goes around `cores.each`, or each core would have a collection of its own.
+  with Members = Directory { accounts: Accounts.new(indexes()) } {
+    // A server would call `http.serve` here, and its handlers would call Members.
+    cores.each(2, _ => {
+      for n in 0..5000 { _ = Members.sign_up(Account { email: "{n}@x" }) }
+    })
+
+    // Prints "5000 accounts", since each email went in once.
+    Console.print("{Members.size()} accounts")
+  }
+}
+```
+
+Another core can run between two calls, so test and edit in one method. Unlike `shared_state`, a method that fails doesn't undo its earlier edits, so make those that belong together with one `apply`. And a panic in a method that edits ends the whole process, and not just the request, so your key functions and orderings mustn't panic on any record.
 
 ## What's proved
 Stet proves generic code only for the types that it's given, so these rules are proved for sample collections and not for yours. They cover calls that return without a panic. proved.stet shows how to prove them for your own types.
@@ -358,6 +412,7 @@ An ordering that says a key comes before itself panics. Nothing checks that your
 | Edits and lookups with several keys, and steps from key to key, take logarithmic time | test/work.py |
 | Saved data comes back from JSON, and loads under other indexes or with records that have no JSON form | tests/saving.tests |
 | `load` refuses just the data that it should, doesn't panic, names the lowest bad id, and puts the lower id first in a conflict | tests/saving.tests, tests/model.tests |
+| Two cores that share a million accounts as shown here add each email once, and make 10,000 inserts in under a second | test/readme.py |
 | A program that recorded its saved types with an earlier version has nothing to confirm | test/recorded_types.py |
 | The examples here print what they say. Those of saving refuse a name that they don't know, and a file of several collections is upgraded just once | test/readme.py |
 | `groups()` and `with_keys()` start with the range that they're called on | tests/narrowing.tests, tests/ranges.tests |

@@ -83,6 +83,7 @@ OUTPUTS = {
         '{"accounts":{"rows":[{"id":1,"record":{"email":"ann@x"}}],"next_id":2},"prices":{"rows":'
         '[{"id":1,"record":{"stet_version":2,"item":"tea","amount":300}}],"next_id":2}}',
     ],
+    "Sharing a collection between cores": ["5000 accounts"],
 }
 
 
