@@ -363,7 +363,7 @@ fn main() {
 Another core can run between two calls, so test and edit in one method. Unlike `shared_state`, a method that fails doesn't undo its earlier edits, so make those that belong together with one `apply`. And a panic in a method that edits ends the whole process, and not just the request, so your key functions and orderings mustn't panic on any record.
 
 ## What's proved
-Stet proves generic code only for the types that it's given, so these rules are proved for sample collections and not for yours. They cover calls that return without a panic. proved.stet shows how to prove them for your own types.
+Stet proves generic code only for the types that it's given, so these rules are proved for sample collections and not for yours. They cover calls that return without a panic. proved.stet shows how to prove them for your own types. Copy it into your project, change `./multiindex` in its imports to `you/multiindex`, and use it from your main program. `stet prove --thorough` then proves all of it in a few minutes. The other two samples work the same way.
 
 The main sample, in that file, has a partial unique index of case-blind emails, a grouped index, and a unique index with a key of two parts. A second sample has keys of three and four parts, to cover each length of prefix.
 
@@ -413,6 +413,7 @@ An ordering that says a key comes before itself panics. Nothing checks that your
 | Saved data comes back from JSON, and loads under other indexes or with records that have no JSON form | tests/saving.tests |
 | `load` refuses just the data that it should, doesn't panic, names the lowest bad id, and puts the lower id first in a conflict | tests/saving.tests, tests/model.tests |
 | Two cores that share a million accounts as shown here add each email once, and make 10,000 inserts in under a second | test/readme.py |
+| Each sample of proofs proves when it's copied into a new project | slow/samples.py |
 | A program that recorded its saved types with an earlier version has nothing to confirm | test/recorded_types.py |
 | The examples here print what they say. Those of saving refuse a name that they don't know, and a file of several collections is upgraded just once | test/readme.py |
 | `groups()` and `with_keys()` start with the range that they're called on | tests/narrowing.tests, tests/ranges.tests |
@@ -423,4 +424,4 @@ An ordering that says a key comes before itself panics. Nothing checks that your
 | Ids start at 1, a collection made from used indexes is empty, and the wording of messages | The example tests |
 | The compiler refuses a key function that uses a port, a key or a prefix of the wrong type, `ascending` on a float, a prefix on an ordering of the whole key, and an edit that bypasses the indexes | test/misuse.sh |
 
-`stet test --scripts` runs them all. Those that end in .py need Python 3.
+`stet test --scripts` runs them all, apart from slow/samples.py, which takes about ten minutes. Run that after changing a claim or a proof. Those that end in .py need Python 3.

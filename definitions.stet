@@ -153,6 +153,14 @@ spec fn Range.is_part_of(self, wider: Range<R, K, P>, passes: fn(K) -> Bool) -> 
     }
 }
 
+// The same by id, which saves a user's proof a long search for each record's position.
+spec fn Range.has_ids_of(self, wider: Range<R, K, P>, passes: fn(K) -> Bool) -> Bool {
+  not wider.rows.is_valid() or every id: Id<R> {
+    @includes(id)
+      == (wider.includes(id) and wider.rows.entry_of(id) is some(entry) and passes(entry.key))
+  }
+}
+
 // Whether every index agrees with the records, and every id that's in use has been given out.
 pub spec fn Collection.is_valid(self) -> Bool {
   for part in I {

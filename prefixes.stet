@@ -3,6 +3,9 @@
 // The index compares the parts from left to right. So rows that tie on one part are consecutive,
 // and are in the order of the next, and a prefix narrows a range by one part at a time. There's a
 // method for each length, since a parameter can't have several types.
+//
+// Each method's steps show that the rows to drop are at the ends of the range. Keep them even if
+// the proofs pass here without them: they're proved again in a user's project, and may fail there.
 
 part of multiindex
 
@@ -13,6 +16,16 @@ pub fn Range.with_prefix<R, K, P: TwoOrMoreParts<K>>(self, first: P.First) -> Ra
 
   claim if @rows.goes_by_parts() {
     result.is_part_of(self, key => has_first(@rows.parts, key, first))
+  }
+
+  claim if @rows.goes_by_parts() {
+    result.has_ids_of(self, key => has_first(@rows.parts, key, first))
+  }
+
+  spec is_sorted = @rows.goes_by_parts() and @rows.is_sorted()
+  prove if is_sorted { @is_split_by(key => @rows.parts.first_is_before(key, first)) }
+  prove if is_sorted {
+    @is_split_by(key => not @rows.parts.first_is_after(key, first))
   }
 
   @trimmed(
@@ -35,7 +48,29 @@ pub fn Range.with_prefix_of_two<R, K, P: ThreeOrMoreParts<K>>(
     })
   }
 
-  @with_prefix(first).trimmed(
+  claim if @rows.goes_by_parts() {
+    result.has_ids_of(self, key => {
+      has_first(@rows.parts, key, first) and has_second(@rows.parts, key, second)
+    })
+  }
+
+  wider = @with_prefix(first)
+  spec is_sorted = @rows.goes_by_parts() and @rows.is_sorted()
+  prove if is_sorted {
+    every i in wider.start..wider.end, j in wider.start..wider.end {
+      share_first(@rows.parts, @rows.items()[i].key, @rows.items()[j].key)
+    }
+  }
+
+  prove if is_sorted {
+    wider.is_split_by(key => @rows.parts.second_is_before(key, second))
+  }
+
+  prove if is_sorted {
+    wider.is_split_by(key => not @rows.parts.second_is_after(key, second))
+  }
+
+  wider.trimmed(
     key => @rows.parts.second_is_before(key, second),
     key => @rows.parts.second_is_after(key, second),
   )
@@ -52,6 +87,14 @@ pub fn Range.with_prefix_of_three<R, K, P: FourOrMoreParts<K>>(
 
   claim if @rows.goes_by_parts() {
     result.is_part_of(self, key => {
+      has_first(@rows.parts, key, first)
+        and has_second(@rows.parts, key, second)
+        and has_third(@rows.parts, key, third)
+    })
+  }
+
+  claim if @rows.goes_by_parts() {
+    result.has_ids_of(self, key => {
       has_first(@rows.parts, key, first)
         and has_second(@rows.parts, key, second)
         and has_third(@rows.parts, key, third)

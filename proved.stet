@@ -195,7 +195,27 @@ pub fn desks_above(accounts: Accounts, team: Text, desk: Int) -> DeskRange {
     }
   }
 
-  accounts.by.desk.rows().before((team, desk)).reversed().with_prefix(team)
+  bounded = accounts.by.desk.rows().before((team, desk)).reversed()
+
+  // The search reaches its limit if it takes both at once. So first say what the bound keeps,
+  prove if is_sound(accounts) {
+    every id: Id<Account> {
+      bounded.includes(id)
+        == (accounts.record_of(id) is some(account)
+          and (account.team < team or (account.team == team and account.desk > desk)))
+    }
+  }
+
+  above = bounded.with_prefix(team)
+
+  // and then which of those the prefix keeps.
+  prove if is_sound(accounts) {
+    every id: Id<Account> {
+      above.includes(id) == (bounded.includes(id) and accounts.record_of(id)?.team == team)
+    }
+  }
+
+  above
 }
 
 pub proof fn desks_above_rise(accounts: Accounts, team: Text, desk: Int, earlier: Int, later: Int) {
@@ -208,6 +228,15 @@ pub proof fn desks_above_rise(accounts: Accounts, team: Text, desk: Int, earlier
   }
 
   is_in_order(range, earlier, later)
+
+  // Both rows are the team's, so their desks decide. The search is very long without these steps.
+  if range.get(earlier) is some(a) and range.get(later) is some(b) {
+    gets_what_it_includes(range, a.id)
+    gets_what_it_includes(range, b.id)
+    prove range.includes(a.id) and range.includes(b.id)
+    prove accounts.record_of(a.id) == a.record and accounts.record_of(b.id) == b.record
+    prove a.record.team == team and b.record.team == team and a.id != b.id
+  }
 }
 
 pub fn highest(accounts: Accounts) -> read Row<Account>? {

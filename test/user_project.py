@@ -40,9 +40,9 @@ class Project:
 
 
 @contextmanager
-def new_project():
+def new_project(package_name="you/multiindex"):
     with tempfile.TemporaryDirectory() as folder:
         project = Project(Path(folder))
         project.write("package.stet", (PACKAGE / "package.stet").read_text())
-        project.output_of("stet", "add", str(PACKAGE), "you/multiindex")
+        project.output_of("stet", "add", str(PACKAGE), package_name)
         yield project
