@@ -218,14 +218,13 @@ fn SortedRows.find_repeated_key(self, take entries: List<Entry<R, K>>) -> Clash<
     }
   }
 
-  // The prover doesn't find these two steps by itself if the keys are floats.
+  // The prover doesn't find this step by itself if the keys are floats.
   prove if @has_lawful_ordering() {
     every j in 0..entries.size {
       every i in 0..j { @precedes(entries[i].key, entries[j].key) }
     }
   }
 
-  prove every entry in old entries { is_among(entry, entries) }
   none
 }
 

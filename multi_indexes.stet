@@ -98,6 +98,7 @@ pub MultiUnique<R, K, P> is RecordIndex<R> {
     } by {
       if row_after(stored, edits, a) is some(first)
           and row_after(stored, edits, b) is some(second) {
+        // Each list has an entry that ties with the shared key, so those two entries tie.
         shared_key_is_a_clash(
           @sorted,
           arrivals,
