@@ -424,4 +424,4 @@ An ordering that says a key comes before itself panics. Nothing checks that your
 | Ids start at 1, a collection made from used indexes is empty, and the wording of messages | The example tests |
 | The compiler refuses a key function that uses a port, a key or a prefix of the wrong type, `ascending` on a float, a prefix on an ordering of the whole key, and an edit that bypasses the indexes | test/misuse.sh |
 
-`stet test --scripts` runs them all, apart from slow/samples.py, which takes about ten minutes. Run that after changing a claim or a proof. Those that end in .py need Python 3.
+`stet test --scripts` runs them all, apart from slow/samples.py, which takes several minutes. Run that after changing a claim or a proof. Those that end in .py need Python 3.
