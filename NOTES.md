@@ -8,7 +8,7 @@ None.
 2. No two records ever share any key in a unique index. A record never clashes with itself.
 3. An edit or a batch that's refused changes nothing, so it neither takes nor frees any key.
 4. A conflict is real: the two records that it names would have shared a key in the index that it names. Only a batch's end result counts, so two records can swap a key.
-5. An edit changes only the records that it names, and a removed record's id never finds another record, even after saving and loading.
+5. An edit changes only the records that it names, and a removed record's id never finds another record, even after saving and loading. The one exception is data whose next id was lowered or lost, but is still above every id.
 6. Editing one record takes logarithmic time for each key that it had or gets in each index, whatever order the keys come in and however large a group is. So does loading, for each key. That doesn't count a copy of the collection, which takes linear time.
 7. Every lookup takes logarithmic time, whatever its key's parts are and however many rows match. So does each step from one key to the next.
 8. A prefix never panics, and an ordering is given only values that came from a record's key or from the caller.
