@@ -56,6 +56,8 @@ For F32 and F64, use `ascending_float` or `descending_float`, which work whereve
 
 An ordering of your own is your responsibility. It has to act as `<` does on integers, as for a sort, and must not panic. It's given only values from your records' keys and from your lookups. Two keys count as the same if neither comes before the other. One that says a key comes before itself panics at the first insert, but other faults, such as `a < b` on floats that may be NaN, can give wrong answers.
 
+If a key function panics on a record, it does so before anything has changed. **But called from another language, that panic closes the handle that holds the collection,** so every later call fails and the records are lost.
+
 ## Edits
 | Call | What it does |
 |-|-|
