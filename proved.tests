@@ -1,11 +1,9 @@
 // The claims only cover calls that return, so this shows that the sample's calls do.
 
+import ./tests/helpers { ids }
+
 const ann = Account { email: "ann@x", level: 1, team: "red", desk: 1, is_active: true }
 const bo = Account { email: "bo@x", level: 3, team: "red", desk: 2, is_active: true }
-
-fn ids<R: Owned, K: Owned, P: Owned>(range: Range<R, K, P>) -> List<Int> {
-  range.map(row => Int(row.id))
-}
 
 test "the sample collection can be edited and searched" {
   var accounts = no_accounts()

@@ -1,5 +1,6 @@
 import multiindex { Collection, Conflict, Grouped, Range, ThreeParts, TwoParts, Unique }
 import multiindex { ascending, descending, pairwise }
+import ./helpers { ignoring_case }
 
 data Player { name: Text, team: Text, shirt: Int, goals: Int }
 
@@ -14,7 +15,6 @@ type League = Collection<Player, Indexes>
 fn team_and_shirt(player: Player) -> (Text, Int) { (player.team, player.shirt) }
 fn team_and_goals(player: Player) -> (Text, Int) { (player.team, player.goals) }
 fn roster_key(player: Player) -> (Text, Int, Text) { (player.team, player.goals, player.name) }
-fn ignoring_case(a: Text, b: Text) -> Bool { a.lower_ascii() < b.lower_ascii() }
 
 fn league() -> League {
   var players = League.new(Indexes {

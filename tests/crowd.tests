@@ -4,6 +4,7 @@
 import multiindex { Change, Collection, Conflict, Grouped, Id, Missing, Range, Row, Unique }
 import multiindex { TwoParts, ascending, descending }
 import random { Rng }
+import ./helpers { ignoring_case }
 
 data Account { email: Text, team: Int, desk: Int, is_active: Bool }
 
@@ -19,7 +20,6 @@ const teams = 7
 
 fn team_of(account: Account) -> Int { account.team }
 fn team_and_desk(account: Account) -> (Int, Int) { (account.team, account.desk) }
-fn ignoring_case(a: Text, b: Text) -> Bool { a.lower_ascii() < b.lower_ascii() }
 
 fn active_email(account: Account) -> Text? {
   if account.is_active { account.email } else { none }

@@ -2,12 +2,7 @@
 
 import multiindex { Collection, Grouped, Id, MultiGrouped, Range, Row, TwoParts, Unique }
 import multiindex { ascending, ascending_float, descending_float, pairwise }
-
-fn itself<T: Copy>(value: T) -> T { value }
-
-fn ids<R: Owned, K: Owned, P: Owned>(range: Range<R, K, P>) -> List<Int> {
-  range.map(row => Int(row.id))
-}
+import ./helpers { ids, itself }
 
 data ByValue<F: Owned> { value: Unique<F, F> }
 

@@ -6,6 +6,7 @@ import multiindex {
 }
 import multiindex { BadId, Saved, TwoParts, ascending, descending }
 import random
+import ./helpers { by_halves }
 
 // The numbers are few, so that records often clash.
 type Small = Int where 0 <= it < 12
@@ -33,9 +34,6 @@ fn idle_desk(member: Member) -> Int? {
 }
 
 fn team_and_desk(member: Member) -> (Int, Int) { (member.team, member.desk) }
-
-// Keys that differ can tie under this ordering.
-fn by_halves(a: Int, b: Int) -> Bool { a / 2 < b / 2 }
 
 fn no_members() -> Members {
   Members.new(Indexes {

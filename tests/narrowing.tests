@@ -1,6 +1,7 @@
 // Narrows, reverses and reads a range in any order, and does the same to a list by filtering it.
 
 import multiindex { Collection, Grouped, Id, Range, ThreeParts, ascending, descending }
+import ./helpers { by_halves, itself }
 
 // A stored number is from 1 to 4, so a bound can also be outside them all.
 type Stored = Int where 1 <= it <= 4
@@ -10,11 +11,6 @@ type Key = (Int, Int, Bool)
 type Parts = ThreeParts<Int, Int, Bool>
 
 data Indexes { key: Grouped<Key, Key, Parts> }
-
-fn itself(key: Key) -> Key { key }
-
-// Keys that differ can tie under this ordering.
-fn by_halves(a: Int, b: Int) -> Bool { a / 2 < b / 2 }
 
 // A key's place in the index's order.
 fn rank(key: Key) -> Int {

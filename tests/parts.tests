@@ -2,6 +2,7 @@
 // each choice of orderings.
 
 import multiindex { Collection, FourParts, Grouped, Range, ThreeParts, TwoParts, Unique }
+import ./helpers { ids }
 
 type Digit = Int where 0 <= it < 4
 type Digits = (Digit, Digit, Digit, Digit)
@@ -75,10 +76,6 @@ fn scan(lines: [Line], parts: Size, prefix: [Int]) -> List<Int> {
     .filter(line => not (parts == 3 and line.is_skipped) and line.ranks[..prefix.size] == prefix)
     .sorted_by(line => copy line.ranks[..parts])
     .map(line => line.id)
-}
-
-fn ids<K: Owned, P: Owned>(range: Range<Digits, K, P>) -> List<Int> {
-  range.map(row => Int(row.id))
 }
 
 fn expect_lookups_match_scans(stored: Stored, lines: [Line], sought: Digits, orders: Orders) {

@@ -5,10 +5,9 @@ import multiindex {
   Collection, Conflict, FourParts, Grouped, Id, Range, ThreeParts, TwoParts, Unique,
 }
 import multiindex { ascending, descending }
+import ./helpers { ids, ignoring_case, itself }
 
 data ByKey<K: Owned, P: Owned> { key: Grouped<K, K, P> }
-
-fn itself<K: Owned + Copy>(key: K) -> K { key }
 
 // Returns a collection whose records are their own keys, with ids from 1.
 fn stored<K: Owned + Copy, P: Owned>(
@@ -18,10 +17,6 @@ fn stored<K: Owned + Copy, P: Owned>(
   var records = Collection<K, ByKey<K, P>>.new(ByKey { key: index })
   for key in keys { _ = records.insert(key) }
   records
-}
-
-fn ids<R: Owned, K: Owned, P: Owned>(range: Range<R, K, P>) -> List<Int> {
-  range.map(row => Int(row.id))
 }
 
 fn one_to_forty() -> List<Int> { List.filled_by(40, n => n + 1) }
@@ -71,8 +66,6 @@ test "a file is found only if its name matches" {
 
 // A team and its points.
 type Score = (Text, Int)
-
-fn ignoring_case(a: Text, b: Text) -> Bool { a.lower_ascii() < b.lower_ascii() }
 
 test "a prefix matches by its part's ordering, and combines with other steps in any order" {
   scores = stored(

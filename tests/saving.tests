@@ -3,6 +3,7 @@
 import json { Json }
 import multiindex { BadId, Collection, Conflict, Id, IdProblem, Range, RecordIndex, Row, Saved }
 import multiindex { Grouped, MultiGrouped, MultiUnique, Unique, ascending }
+import ./helpers { ids, ignoring_case }
 
 data Account { email: Text, team: Text = "red", tags: List<Text> = [], is_active: Bool = true }
 
@@ -37,7 +38,6 @@ fn active_email(account: Account) -> Text? {
 fn email_of(account: Account) -> Text { account.email }
 fn team_of(account: Account) -> Text { account.team }
 fn tags_of(account: Account) -> List<Text> { account.tags }
-fn ignoring_case(a: Text, b: Text) -> Bool { a.lower_ascii() < b.lower_ascii() }
 
 fn indexes() -> Indexes {
   Indexes {
@@ -56,8 +56,6 @@ fn unique_tags() -> UniqueTags {
   Indexes { email, team, .. } = indexes()
   UniqueTags { email, team, tags: MultiUnique.new(tags_of, ignoring_case) }
 }
-
-fn ids<R: Owned, K: Owned>(range: Range<R, K>) -> List<Int> { range.map(row => Int(row.id)) }
 
 // Returns accounts 1, 3 and 4.
 fn three_accounts() -> Accounts {
@@ -115,7 +113,7 @@ test "a removed record's id isn't given out again after loading" {
   expect loaded.insert(Account { email: "d@x" }) == Id<Account>(5)
 }
 
-fn expect_clash<I: record of RecordIndex<Account>>(
+fn expect_load_to_clash<I: record of RecordIndex<Account>>(
   saved: Saved<Account>,
   take new_indexes: I,
   expected: (Text, Int, Int),
@@ -131,9 +129,9 @@ test "a clash in a new index names both saved ids, the lower one first" {
   var saved = three_accounts().save()
   if each(false, true) { saved.rows.reverse() }
   every_email = Indexes { ..indexes(), email: Unique.new(email_of, ignoring_case) }
-  expect_clash(saved, unique_teams(), ("team", 1, 3))
-  expect_clash(saved, unique_tags(), ("tags", 1, 3))
-  expect_clash(saved, every_email, ("email", 1, 4))
+  expect_load_to_clash(saved, unique_teams(), ("team", 1, 3))
+  expect_load_to_clash(saved, unique_tags(), ("tags", 1, 3))
+  expect_load_to_clash(saved, every_email, ("email", 1, 4))
 }
 
 test "indexes can be dropped" {

@@ -2,12 +2,7 @@
 
 import multiindex { Collection, Conflict, Grouped, Id, MultiGrouped, MultiUnique, Range, Unique }
 import multiindex { Change, TwoParts, ascending, descending }
-
-fn ignoring_case(a: Text, b: Text) -> Bool { a.lower_ascii() < b.lower_ascii() }
-
-fn ids<R: Owned, K: Owned, P: Owned>(range: Range<R, K, P>) -> List<Int> {
-  range.map(row => Int(row.id))
-}
+import ./helpers { ids, ignoring_case }
 
 fn keyed<R: Owned>(range: Range<R, Text>) -> Text {
   range.with_keys().map(((key, row)) => "{key} {row.id}").join(", ")
@@ -116,7 +111,7 @@ fn give(id: Int, take addresses: List<Text>) -> Change<Account> {
 }
 
 // Checks that an edit is refused, and that the conflict names these records and this index.
-fn expect_clash<E: Shown>(records: Str, index: Str, attempt: fn() fails E) {
+fn expect_edit_to_clash<E: Shown>(records: Str, index: Str, attempt: fn() fails E) {
   attempt() catch problem {
     expect "{problem}" == "{records} would share a key in the index {index}"
     return
@@ -131,14 +126,14 @@ test "any of an account's addresses finds it, and no other account can take one"
     and accounts.by.address.get("B@X")?.id == Id<Account>(1)
   expect Accounts.new(accounts.by).by.address.rows().is_empty()
 
-  expect_clash("record 1 and a new record", "address", () => {
+  expect_edit_to_clash("record 1 and a new record", "address", () => {
     _ = accounts.insert(Account { addresses: ["d@x", "B@x"] })
   })
 
   expect accounts.by.address.get("d@x") is none
 
   expect accounts.insert(Account { addresses: ["e@x", "c@x"], is_active: false }) == Id<Account>(3)
-  expect_clash("record 2 and record 3", "address", () => {
+  expect_edit_to_clash("record 2 and record 3", "address", () => {
     accounts.update(Id(3), account => account.is_active = true)
   })
 
@@ -149,14 +144,14 @@ test "an address can pass between two accounts in a batch" {
   var accounts = two_accounts()
   _ = accounts.insert(Account { addresses: ["e@x", "c@x"], is_active: false })
 
-  expect_clash("record 1 and record 2", "address", () => {
+  expect_edit_to_clash("record 1 and record 2", "address", () => {
     accounts.replace(Id(2), Account { addresses: ["c@x", "b@x"] })
   })
 
   _ = accounts.apply([give(2, ["c@x", "b@x"]), give(1, ["a@x"])])
   expect accounts.by.address.get("b@x")?.id == Id<Account>(2)
 
-  expect_clash("record 2 and record 1", "address", () => {
+  expect_edit_to_clash("record 2 and record 1", "address", () => {
     _ = accounts.apply([give(2, ["b@x", "z@x"]), give(1, ["a@x", "Z@x"])])
   })
 
@@ -169,7 +164,7 @@ test "an address can pass between two accounts in a batch" {
 test "the clash that's named doesn't depend on the order of the list" {
   var accounts = two_accounts(), addresses: List<Text> = ["b@x", "c@x"]
   if each(false, true) { addresses.reverse() }
-  expect_clash("record 1 and a new record", "address", () => {
+  expect_edit_to_clash("record 1 and a new record", "address", () => {
     _ = accounts.insert(Account { addresses })
   })
 }
@@ -195,7 +190,7 @@ test "a booking holds its room for each of its nights" {
 
   first = bookings.insert(Booking { code: "A", room: 7, nights: [1, 2, 3] })
   _ = bookings.insert(Booking { code: "B", room: 7, nights: [4, 5] })
-  expect_clash("record 2 and record 1", "night", () => {
+  expect_edit_to_clash("record 2 and record 1", "night", () => {
     bookings.update(first, booking => booking.nights = [2, 3, 4])
   })
 
@@ -205,7 +200,7 @@ test "a booking holds its room for each of its nights" {
   expect ids(room) == [1, 1, 1, 2, 2]
   expect room.with_keys().map(((key, _)) => key.1) == [0, 1, 2, 4, 5]
 
-  expect_clash("record 1 and a new record", "code", () => {
+  expect_edit_to_clash("record 1 and a new record", "code", () => {
     _ = bookings.insert(Booking { code: "A", room: 7, nights: [5] })
   })
 }

@@ -1,4 +1,5 @@
 import multiindex { Claimant, Collection, Conflict, Unique, ascending, descending }
+import ./helpers { ignoring_case }
 
 data Account { number: Int, email: Text, is_active: Bool = true }
 data Indexes { number: Unique<Account, Int>, email: Unique<Account, Text> }
@@ -9,8 +10,6 @@ fn number_of(account: Account) -> Int { account.number }
 fn active_email(account: Account) -> Text? {
   if account.is_active { account.email } else { none }
 }
-
-fn ignoring_case(a: Text, b: Text) -> Bool { a.lower_ascii() < b.lower_ascii() }
 
 fn no_accounts() -> Accounts {
   Accounts.new(Indexes {
