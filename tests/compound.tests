@@ -1,4 +1,6 @@
-import multiindex { Collection, Conflict, Grouped, Range, ThreeParts, TwoParts, Unique }
+// Examples of keys that have several parts. Those of their prefixes are in prefixes.tests.
+
+import multiindex { Collection, Conflict, Grouped, Range, TwoParts, Unique }
 import multiindex { ascending, descending, pairwise }
 import ./helpers { ignoring_case }
 
@@ -7,20 +9,17 @@ data Player { name: Text, team: Text, shirt: Int, goals: Int }
 data Indexes {
   shirt: Unique<Player, (Text, Int), TwoParts<Text, Int>>,
   scorers: Grouped<Player, (Text, Int), TwoParts<Text, Int>>,
-  roster: Unique<Player, (Text, Int, Text), ThreeParts<Text, Int, Text>>,
 }
 
 type League = Collection<Player, Indexes>
 
 fn team_and_shirt(player: Player) -> (Text, Int) { (player.team, player.shirt) }
 fn team_and_goals(player: Player) -> (Text, Int) { (player.team, player.goals) }
-fn roster_key(player: Player) -> (Text, Int, Text) { (player.team, player.goals, player.name) }
 
 fn league() -> League {
   var players = League.new(Indexes {
     shirt: Unique.compound(team_and_shirt, TwoParts(ascending, ascending)),
     scorers: Grouped.compound(team_and_goals, TwoParts(ignoring_case, descending)),
-    roster: Unique.compound(roster_key, ThreeParts(descending, descending, descending)),
   })
 
   _ = players.insert(Player { name: "a", team: "red", shirt: 9, goals: 2 })
@@ -46,30 +45,6 @@ test "a compound key clashes only if all of its parts do" {
 
 test "each part of a key can have its own ordering" {
   expect names(league().by.scorers.rows()) == "bcade"
-}
-
-test "a prefix matches by the index's ordering, and can be narrowed further" {
-  players = league()
-  red = players.by.scorers.rows().with_prefix("RED")
-  expect names(red) == "cad" and names(red.after(("red", 5))) == "ad"
-  expect names(players.by.shirt.rows().with_prefix("red")) == "cda"
-
-  absent = each("", "green", "z")
-  expect players.by.shirt.rows().with_prefix(absent).is_empty()
-}
-
-test "a prefix keeps the bounds and the direction of its range" {
-  players = league()
-  shirts = players.by.shirt.rows()
-  expect names(shirts.after(("red", 1)).with_prefix("red")) == "da"
-  expect names(shirts.before(("red", 9)).with_prefix("red")) == "cd"
-  expect names(shirts.before(("red", 9)).with_prefix("white")) == ""
-  expect names(shirts.reversed().with_prefix("red")) == "adc"
-}
-
-test "a prefix can have several parts" {
-  players = league()
-  expect names(players.by.roster.rows().with_prefix_of_two("red", 2)) == "da"
 }
 
 data ByShirt { shirt: Unique<Player, (Text, Int)> }

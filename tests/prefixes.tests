@@ -68,21 +68,25 @@ test "a file is found only if its name matches" {
 type Score = (Text, Int)
 
 test "a prefix matches by its part's ordering, and combines with other steps in any order" {
+  best = each(9, Int.max_value())
   scores = stored(
     Grouped<Score, Score, TwoParts<Text, Int>>.compound(
       itself,
       TwoParts(ignoring_case, descending),
     ),
-    [("Red", 5), ("blue", 9), ("RED", 9), ("red", 5)],
+    [("Red", 5), ("blue", 9), ("RED", best), ("red", 5)],
   )
 
   all = scores.by.key.rows()
   red = all.with_prefix("rEd")
   expect ids(red) == [3, 1, 4]
   expect ids(red.reversed()) == [4, 1, 3] and ids(all.reversed().with_prefix("rEd")) == [4, 1, 3]
-  expect ids(red.after(("red", 9))) == [1, 4]
-  expect ids(all.after(("red", 9)).with_prefix("rEd")) == [1, 4]
-  expect red.after(("red", 9)).with_prefix("blue").is_empty()
+  expect ids(red.after(("red", best))) == [1, 4]
+  expect ids(all.after(("red", best)).with_prefix("rEd")) == [1, 4]
+  expect ids(all.before(("red", 5)).with_prefix("rEd")) == [3]
+  expect red.after(("red", best)).with_prefix("blue").is_empty()
+  expect all.before(("blue", 0)).with_prefix("rEd").is_empty()
+  expect all.with_prefix(each("", "green", "z")).is_empty()
   expect ids(scores.by.key.group(("RED", 5)).with_prefix("red")) == [1, 4]
 }
 
