@@ -147,72 +147,34 @@ test "an empty collection loads as one, even with indexes that have rows" {
   expect loaded.insert(Account { email: "a@x" }) == Id<Account>(1)
 }
 
-fn with_id_3_changed_to(number: Int) -> Saved<Account> {
-  var saved = three_accounts().save()
-  saved.rows[1].id = Id(number)
-  through_json(saved)
-}
-
-test "a bad id is named, before any conflict" {
-  (number, words) = each(
-    (1, "is repeated"),
-    (4, "is repeated"),
-    (0, "is below 1"),
-    (Int.min_value(), "is below 1"),
-    (5, "is too high, since the next id has to be above it"),
-    (9_000_000_000_000_000_001, "is too high, since the next id has to be above it"),
-    (Int.max_value(), "is too high, since the next id has to be above it"),
-  )
-
-  var saved = with_id_3_changed_to(number)
-  if each(false, true) { saved.rows.reverse() }
-  expect Accounts.load(saved, indexes()) fails BadId(bad) and Int(bad.id) == number
-  expect Collection<Account, UniqueTeams>.load(saved, unique_teams()) fails BadId(problem)
-    and "{problem}" == "the saved id {number} {words}"
-}
-
-fn load_json(text: Str) -> Accounts {
-  Accounts.load(json.decode_saved<Saved<Account>>(text), indexes())
-}
-
-test "a next id that's lost or lowered is refused, and doesn't free a removed record's id" {
-  next_id = each("", `,"next_id":1`, `,"next_id":0`, `,"next_id":-3`)
-  expect load_json(`{"rows":[{"id":1,"record":{"email":"a"}}]` + next_id + "}") fails BadId(bad)
-    and bad == BadId<Account> { id: Id(1), reason: :too_high }
-    and "{bad}" == "the saved id 1 is too high, since the next id has to be above it"
-}
-
-test "the next insert gets the saved next id, which is 1 if it's left out" {
-  (text, expected) = each(
-    (`{"rows":[{"id":1,"record":{"email":"a"}}],"next_id":3}`, 3),
-    (`{"rows":[{"id":1,"record":{"email":"a"}}],"next_id":2}`, 2),
-    (`{"rows":[]}`, 1),
-  )
-
-  var loaded = load_json(text)
-  expect loaded.insert(Account { email: "b" }) == Id<Account>(expected)
-}
-
-// Returns data in which no two accounts clash.
+// Returns data that has been through JSON. Its accounts clash only if their team has to be unique.
 fn saved_under(numbers: [Int], next_id: Int) -> Saved<Account> {
-  Saved {
+  through_json(Saved {
     rows: List.filled_by(numbers.size, at => Row<Account> {
       id: Id(numbers[at]),
       record: Account { email: "{at}@x" },
     }),
     next_id: Id(next_id),
-  }
+  })
 }
 
 fn expect_bad_id(saved: Saved<Account>, number: Int, reason: IdProblem) {
-  expect Accounts.load(saved, indexes()) fails BadId(bad)
-    and bad == BadId<Account> { id: Id(number), reason }
+  expected = BadId<Account> { id: Id(number), reason }
+  for rows in [saved.rows, saved.rows.reversed()] {
+    reordered = Saved { ..saved, rows }
+    expect Accounts.load(reordered, indexes()) fails BadId(bad) and bad == expected
+    expect Collection<Account, UniqueTeams>.load(reordered, unique_teams()) fails BadId(problem)
+      and problem == expected
+  }
 }
 
-test "the lowest bad id is named, whatever is wrong with the others" {
-  var clashing = saved_under([7, 2, 5], 5)
-  clashing.rows[0].record = clashing.rows[1].record
-  expect_bad_id(clashing, 5, :too_high)
+test "a bad id is named, before any conflict" {
+  for id in [1, 4] { expect_bad_id(saved_under([1, id, 4], 5), id, :repeated) }
+  for id in [0, Int.min_value()] { expect_bad_id(saved_under([1, id, 4], 5), id, :below_one) }
+  for id in [5, Int.max_value()] { expect_bad_id(saved_under([1, id, 4], 5), id, :too_high) }
+}
+
+test "the lowest bad id is named, and as below 1 or else too high if it's bad in several ways" {
   expect_bad_id(saved_under([7, 2, 5], 5), 5, :too_high)
   expect_bad_id(saved_under([7, 2, 2], 5), 2, :repeated)
   expect_bad_id(saved_under([9, 0], 5), 0, :below_one)
@@ -220,32 +182,45 @@ test "the lowest bad id is named, whatever is wrong with the others" {
   expect_bad_id(saved_under([0], 0), 0, :below_one)
 }
 
-test "only the next id decides how high an id may be" {
-  var loaded = Accounts.load(saved_under([7, 2, 5], 8), indexes())
-  expect loaded.insert(Account { email: "d@x" }) == Id<Account>(8)
-
-  huge = 9_000_000_000_000_000_000
-  expect_bad_id(saved_under([huge], 1), huge, :too_high)
-  expect ids(Accounts.load(saved_under([huge + 1], huge + 2), indexes()).rows()) == [huge + 1]
+fn message_for(number: Int, reason: IdProblem) -> Text {
+  "{BadId<Account> { id: Id(number), reason }}"
 }
 
-test "an id that's raised by hand loads once the next id is raised too, and new ids count on" {
-  number = each(5, 70, 9_000_000_000_000_000_000)
-  saved = with_id_3_changed_to(number)
-  expect_bad_id(saved, number, :too_high)
+test message_for {
+  4, :repeated  => "the saved id 4 is repeated"
+  0, :below_one => "the saved id 0 is below 1"
+  5, :too_high  => "the saved id 5 is too high, since the next id has to be above it"
+}
 
-  var loaded = Accounts.load(Saved { ..saved, next_id: Id(number + 1) }, indexes())
-  _ = loaded.insert(Account { email: "d@x" })
-  again = Accounts.load(loaded.save(), indexes())
-  expect ids(again.rows()) == [1, 4, number, number + 1]
+test "only the next id decides how high an id may be, and new ids count on from it" {
+  // An earlier version had a rule of its own for ids above this. That rule is gone.
+  former_limit = 9_000_000_000_000_000_000
+
+  high = each(5, 70, former_limit, former_limit + 1)
+  for next_id in [5, high] {
+    expect_bad_id(saved_under([4, high, 1], next_id), high, :too_high)
+  }
+
+  next_id = high + each(1, 2)
+  var loaded = Accounts.load(saved_under([4, high, 1], next_id), indexes())
+  expect loaded.insert(Account { email: "d@x" }) == Id<Account>(next_id)
+  expect ids(Accounts.load(loaded.save(), indexes()).rows()) == [1, 4, high, next_id]
 }
 
 test "a next id of 1 or less loads only with no records, and gives no id below 1" {
-  next_id = Id<Account>(each(Int.min_value(), 0, 1))
-  expect_bad_id(Saved { ..three_accounts().save(), next_id }, 1, :too_high)
+  next_id = each(Int.min_value(), -3, 0, 1)
+  expect_bad_id(saved_under([1], next_id), 1, :too_high)
+  expect_bad_id(saved_under([1, 3, 4], next_id), 1, :too_high)
 
-  var empty = Accounts.load(Saved { rows: [], next_id }, indexes())
+  var empty = Accounts.load(saved_under([], next_id), indexes())
   expect empty.insert(Account { email: "d@x" }) == Id<Account>(1)
+}
+
+// So the test above covers a next id that was lost.
+test "a next id that's left out of the JSON counts as 1" {
+  expect json.decode_saved<Saved<Account>>(`{"rows":[]}`) == saved_under([], 1)
+  expect json.decode_saved<Saved<Account>>(`{"rows":[{"id":1,"record":{"email":"0@x"}}]}`)
+    == saved_under([1], 1)
 }
 
 test "200,000 accounts with the odd ones removed load under their even ids" {
