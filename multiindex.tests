@@ -1,5 +1,7 @@
+import runtime
 import sim
 import tasks
+import ./tests/helpers { itself }
 
 data NoIndexes {}
 
@@ -29,21 +31,54 @@ test "rows come in the order that they were inserted, or its reverse" {
   expect rows.get(1)?.record == 10 and rows.get(3) is none and rows.get(-1) is none
 }
 
-data ByShare { share: Grouped<Int, Int> }
-
-fn share_of(people: Int) -> Int { 100 / people }
-
-fn check_party_of(people: Int) {
-  parties = Collection<Int, ByShare>.new(ByShare { share: Grouped.new(share_of, ascending) })
-  var draft = parties.draft()
-  _ = draft.insert(people)
-  parties.check(draft)
+fn share_of(people: Int) -> Int {
+  if people == 0 { panic("there's nobody to share with") }
+  100 / people
 }
 
-test "a key function that panics does so in the check, before any index is changed" {
-  sim.allow_panics(1)
-  check_party_of(1)
-  expect tasks.isolated(() => check_party_of(0)) fails tasks.StopReport { .. }
+fn shares_of(people: Int) -> List<Int> { [share_of(people)] }
+
+// This isn't strict, so an index that has it panics as soon as it's given a row.
+fn at_most(a: Int, b: Int) -> Bool { a <= b }
+
+// Returns the message that a call panics with.
+fn panic_of<E: Copy>(call: concurrent fn() fails E) -> Text? {
+  tasks.isolated(() => call()) catch _ { return runtime.last_stop()?.message }
+  none
+}
+
+// A test can't look at a collection after a panic, so this shows in two ways that the panic comes
+// first: it's in the check, which only reads, and an earlier index hasn't been given the row.
+fn expect_early_panic<X: Copy + RecordIndex<Int>>(take index: X) {
+  sim.allow_panics(2)
+  tripwire = Grouped<Int, Int>.new(itself, at_most)
+  parties = Collection<Int, (Grouped<Int, Int>, X)>.new((tripwire, index))
+  people = each(0, 1)
+  in_check = panic_of(() => {
+    var draft = parties.draft()
+    _ = draft.insert(people)
+    parties.check(draft)
+  })
+
+  in_insert = panic_of(() => {
+    var edited = copy parties
+    _ = edited.insert(people)
+  })
+
+  if people == 0 {
+    expect in_check == "there's nobody to share with" and in_insert == in_check
+  } else {
+    expect in_check is none and in_insert == "an index's ordering has to be strict, as `<` is"
+  }
+}
+
+test "a key function that panics does so before anything has changed, in each kind of index" {
+  each(
+    expect_early_panic(Unique<Int, Int>.new(share_of, ascending)),
+    expect_early_panic(Grouped<Int, Int>.new(share_of, ascending)),
+    expect_early_panic(MultiUnique<Int, Int>.new(shares_of, ascending)),
+    expect_early_panic(MultiGrouped<Int, Int>.new(shares_of, ascending)),
+  )
 }
 
 test "the last ids can be loaded, and then an insert panics while it's still a draft" {
@@ -65,7 +100,7 @@ test "the last ids can be loaded, and then an insert panics while it's still a d
   }) fails tasks.StopReport { .. }
 }
 
-fn at_most(a: Int, b: Int) -> Bool { a <= b }
+data ByShare { share: Grouped<Int, Int> }
 
 test "an ordering that isn't strict is caught by the first insert" {
   sim.allow_panics(1)
