@@ -1,6 +1,7 @@
 import multiindex {
   Change, Claimant, Collection, Conflict, Grouped, Id, Missing, Unique, ascending,
 }
+import ./helpers { itself }
 
 data Piece { owner: Text, square: Int }
 data Indexes { owner: Grouped<Piece, Text>, square: Unique<Piece, Int> }
@@ -94,4 +95,24 @@ test "an update is kept only if its closure and the indexes accept it" {
 
   pieces.update(king, piece => advance(edit piece, 2))
   expect by_square(pieces) == [black(2), white(3)]
+}
+
+data ByNumber { number: Unique<Int, Int> }
+
+// Returns a collection whose record 1 is 10.
+fn just_ten() -> Collection<Int, ByNumber> {
+  var numbers = Collection<Int, ByNumber>.new(ByNumber { number: Unique.new(itself, ascending) })
+  expect numbers.insert(10) == Id<Int>(1)
+  numbers
+}
+
+test "a batch can change a record that it has inserted" {
+  var numbers = just_ten()
+  expect numbers.apply([:insert(20), :replace(Id(2), 10)]) fails Conflict(conflict)
+    and "{conflict}" == "record 1 and a new record would share a key in the index number"
+  expect numbers.apply([:insert(10), :remove(Id(9))]) fails Missing(missing)
+    and "{missing}" == "there is no record 9"
+
+  expect numbers.apply([:insert(10), :remove(Id(2))]) == [Id<Int>(2)] and numbers.size() == 1
+  expect numbers.insert(20) == Id<Int>(3)
 }

@@ -1,6 +1,7 @@
 // Indexes whose keys are floats, which may be NaN, infinite or either zero.
 
-import multiindex { Collection, Grouped, Id, MultiGrouped, Range, Row, TwoParts, Unique }
+import json
+import multiindex { Collection, Grouped, Id, MultiGrouped, Range, Row, Saved, TwoParts, Unique }
 import multiindex { ascending, ascending_float, descending_float, pairwise }
 import ./helpers { ids, itself }
 
@@ -144,3 +145,26 @@ test "every lookup by a float agrees with a scan" (steps: List<Reading>) {
 type Celsius = distinct F64
 
 test "a distinct float has the same orderings" { expect_a_place_for_nan(value => Celsius(value)) }
+
+data ByEach { value: MultiGrouped<List<F64>, F64> }
+type Series = Collection<List<F64>, ByEach>
+
+fn expect_first_of_each_tie(series: Series) {
+  keyed = series.by.value.rows().with_keys()
+  expect ids(series.by.value.rows()) == [1, 2, 2, 1]
+
+  // `==` can't tell the two zeros apart.
+  expect keyed.map(((key, _)) => key.bits())[..3]
+    == [Value.minus_zero.bits, Value.zero.bits, Value.infinity.bits]
+  expect keyed.last() is some((key, _)) and key.is_nan()
+}
+
+test "of floats that tie in a list, the first is kept, and it comes back from JSON" {
+  var series = Series.new(ByEach { value: MultiGrouped.new(itself, ascending_float) })
+  _ = series.insert([F64.nan(), -0.0, 0.0, F64.nan()])
+  _ = series.insert([F64.infinity(), 0.0, -0.0])
+  expect_first_of_each_tie(series)
+
+  saved = json.decode_saved<Saved<List<F64>>>(json.encode(series.save()))
+  expect_first_of_each_tie(Series.load(saved, series.by))
+}

@@ -3,7 +3,7 @@
 import json { Json }
 import multiindex { BadId, Collection, Conflict, Id, IdProblem, Range, RecordIndex, Row, Saved }
 import multiindex { Grouped, MultiGrouped, MultiUnique, Unique, ascending }
-import ./helpers { ids, ignoring_case }
+import ./helpers { ids, ignoring_case, itself }
 
 data Account { email: Text, team: Text = "red", tags: List<Text> = [], is_active: Bool = true }
 
@@ -132,6 +132,24 @@ test "a clash in a new index names both saved ids, the lower one first" {
   expect_load_to_clash(saved, unique_teams(), ("team", 1, 3))
   expect_load_to_clash(saved, unique_tags(), ("tags", 1, 3))
   expect_load_to_clash(saved, every_email, ("email", 1, 4))
+}
+
+type ListIndexes = (MultiGrouped<List<Int>, Int>, MultiUnique<List<Int>, Int>)
+
+test "of three saved records that share a key, the two lowest ids are named" {
+  saved = Saved<List<Int>> {
+    rows: [
+      Row { id: Id(9), record: [5] },
+      Row { id: Id(4), record: [6, 5] },
+      Row { id: Id(7), record: [5, 5] },
+    ],
+    next_id: Id(10),
+  }
+
+  in_a_tuple: ListIndexes =
+    (MultiGrouped.new(itself, ascending), MultiUnique.new(itself, ascending))
+  expect Collection<List<Int>, ListIndexes>.load(saved, in_a_tuple) fails Conflict(conflict)
+    and "{conflict}" == "record 4 and record 7 would share a key in the index 1"
 }
 
 test "indexes can be dropped" {

@@ -1,5 +1,5 @@
-import multiindex { Claimant, Collection, Conflict, Unique, ascending, descending }
-import ./helpers { ignoring_case }
+import multiindex { Claimant, Collection, Conflict, Id, Unique, ascending, descending }
+import ./helpers { ignoring_case, itself }
 
 data Account { number: Int, email: Text, is_active: Bool = true }
 data Indexes { number: Unique<Account, Int>, email: Unique<Account, Text> }
@@ -92,4 +92,21 @@ test "an index in a tuple is named by its position" {
   )
   _ = accounts.insert(ann)
   expect accounts.insert(Account { ..bo, number: 1 }) fails Conflict { index: "1", .. }
+}
+
+data ByNumber { number: Unique<Int, Int> }
+
+fn keys_and_ids(numbers: Collection<Int, ByNumber>) -> List<(Int, Int)> {
+  numbers.by.number.rows().with_keys().map(((key, row)) => (copy key, Int(row.id)))
+}
+
+test "a copy of a collection has its own keys and its own next id" {
+  var original = Collection<Int, ByNumber>.new(ByNumber { number: Unique.new(itself, ascending) })
+  ten = original.insert(10)
+  var duplicate = copy original
+  expect original.insert(20) == Id<Int>(2) and duplicate.insert(30) == Id<Int>(2)
+
+  duplicate.replace(ten, 20)
+  expect keys_and_ids(original) == [(10, 1), (20, 2)]
+  expect keys_and_ids(duplicate) == [(20, 1), (30, 2)]
 }
