@@ -409,7 +409,7 @@ An ordering that says a key comes before itself panics. Nothing checks that your
 |-|-|
 | Edits and lookups take logarithmic time, and so does each length of prefix, whichever parts vary. Their work is counted at 128 records and at 16,384, and may grow 2.5 times | test/work.py |
 | Calls don't panic, and the rules hold for other records, keys and orderings | tests/model.tests, tests/narrowing.tests, tests/parts.tests, and with thousands of records tests/crowd.tests, which each compare with a list |
-| With several keys: single edits, compound keys, bounds, prefixes, the order of a conflict's records, and a record with 100,000 keys | tests/several_keys.tests, tests/work.tests |
+| With several keys: single edits, compound keys, bounds, prefixes, the order of a conflict's records, and a record with 100,000 keys | tests/several_keys.tests, tests/large.tests |
 | With floats: the other bounds, the order of rows, compound keys and several keys | tests/floats.tests |
 | Edits and lookups with several keys, and steps from key to key, take logarithmic time | test/work.py |
 | Saved data comes back from JSON, and loads under other indexes or with records that have no JSON form | tests/saving.tests |

@@ -1,13 +1,17 @@
 #!/usr/bin/env python3
-"""Checks that every edit and lookup in tests/work.tests takes logarithmic time.
+"""Checks that every edit and lookup in tests/work/ takes logarithmic time.
 
 It compares the work that `stet eval --cost` counts, and not times, so a busy machine can't change
 the answer. Squaring the number of records only doubles a logarithm.
+
+To measure another collection, give it a file in tests/work/ and an entry in WORKLOADS. Have each
+call check its own result, so that it can't pass for cheap by doing nothing.
 """
 
 import json
 import subprocess
 import sys
+from typing import NamedTuple
 
 SMALL = 128
 LARGE = SMALL * SMALL
@@ -15,20 +19,38 @@ LARGE = SMALL * SMALL
 # This leaves some room for a tree's shape. A square root would grow 11 times, and a scan 128.
 MAX_GROWTH = 2.5
 
-# An indented line starts from the state above it, and its count includes that line's work.
-LINES = f"""\
-var tickets = sold(each({SMALL}, {LARGE}), each(Arrival.all))
-  make(edit tickets, each(Call.all))
-  rotate_seats(edit tickets)
-  save_and_load(tickets)
-tasks = planned(each({SMALL}, {LARGE}))
-  count_tasks(tasks, each(Search.all))
-numbers = counted(each({SMALL}, {LARGE}), each(0..16))
-  count_ones(numbers, each(Prefix.all))
-var lists = tagged(each({SMALL}, {LARGE}))
-  make_on_lists(edit lists, each(ListCall.all))
-  save_and_load(lists)
-"""
+
+class Workload(NamedTuple):
+    file: str  # It's in tests/work/.
+    setup: str  # Makes a collection of SIZE records. That has to be its first choice.
+    calls: list[str]
+    calls_on_every_record: list[str] = []  # Their work is divided by the number of records.
+
+
+WORKLOADS = [
+    Workload(
+        "tickets.tests",
+        "var tickets = sold(SIZE, each(Arrival.all))",
+        ["make(edit tickets, each(Call.all))"],
+        calls_on_every_record=["rotate_seats(edit tickets)", "save_and_load(tickets)"],
+    ),
+    Workload(
+        "tasks.tests",
+        "tasks = planned(SIZE)",
+        ["count_tasks(tasks, each(Search.all))"],
+    ),
+    Workload(
+        "digits.tests",
+        "numbers = counted(SIZE, each(0..16))",
+        ["count_ones(numbers, each(Prefix.all))"],
+    ),
+    Workload(
+        "lists.tests",
+        "var lists = tagged(SIZE)",
+        ["make(edit lists, each(Call.all))"],
+        calls_on_every_record=["save_and_load(lists)"],
+    ),
+]
 
 
 def work_by_case(line):
@@ -45,35 +67,34 @@ def work_by_case(line):
     return work
 
 
-def main():
-    command = ["stet", "eval", "tests/work.tests", "--cost", "--json", "--for", "10m"]
-    output = subprocess.run(command, input=LINES, stdout=subprocess.PIPE, text=True).stdout
-    lines = map(work_by_case, json.loads(output)["lines"])
-    setup, calls, batch, loading, planning, searches, counting, prefixes, *with_lists = lines
-    tagging, list_calls, list_loading = with_lists
+def measure(workload):
+    """Maps the name of each case of each call to its work at each size."""
+    calls = workload.calls + workload.calls_on_every_record
+
+    # An indented line starts from the state above it, and its count includes that line's work.
+    lines = "\n  ".join([workload.setup.replace("SIZE", f"each({SMALL}, {LARGE})"), *calls])
+    command = ["stet", "eval", f"tests/work/{workload.file}", "--cost", "--json", "--for", "10m"]
+    output = subprocess.run(command, input=lines, stdout=subprocess.PIPE, text=True).stdout
+    setup, *totals = map(work_by_case, json.loads(output)["lines"])
+    setup_choices = len(next(iter(setup)))
 
     work = {}
-    for (size, arrival, call), total in calls.items():
-        work[size, f"{call}, {arrival}"] = total - setup[size, arrival]
-    for (size, arrival), total in batch.items():
-        work[size, f"each record of a batch, {arrival}"] = (total - setup[size, arrival]) // size
-    for (size, arrival), total in loading.items():
-        work[size, f"each record of a load, {arrival}"] = (total - setup[size, arrival]) // size
-    for (size, search), total in searches.items():
-        work[size, f"tasks by {search}"] = total - planning[size,]
-    for (size, varied, prefix), total in prefixes.items():
-        work[size, f"{prefix}, varying {int(varied):04b}"] = total - counting[size, varied]
-    for (size, call), total in list_calls.items():
-        work[size, f"{call}, with several keys"] = total - tagging[size,]
-    for (size,), total in list_loading.items():
-        work[size, "each record of a load, with several keys"] = (total - tagging[size,]) // size
+    for call, cases in zip(calls, totals, strict=True):
+        for case, total in cases.items():
+            size, *choices = case
+            records = size if call in workload.calls_on_every_record else 1
+            name = ", ".join([call, *choices])
+            work.setdefault(name, {})[size] = (total - setup[case[:setup_choices]]) // records
+    return work
 
+
+def main():
     too_slow = []
-    for name in [name for size, name in work if size == SMALL]:
-        small, large = work[SMALL, name], work[LARGE, name]
-        print(f"{name}: {small} units at {SMALL} records, and {large} at {LARGE}")
-        if large > MAX_GROWTH * small:
-            too_slow.append(name)
+    for workload in WORKLOADS:
+        for name, work in measure(workload).items():
+            print(f"{name}: {work[SMALL]} units at {SMALL} records, and {work[LARGE]} at {LARGE}")
+            if work[LARGE] > MAX_GROWTH * work[SMALL]:
+                too_slow.append(name)
 
     if too_slow:
         sys.exit("These grow faster than a logarithm: " + "; ".join(too_slow))

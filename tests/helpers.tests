@@ -1,6 +1,6 @@
-// Key functions, orderings and readers that several test files use.
+// The helpers that several test files use.
 
-import multiindex { Range }
+import multiindex { Collection, Range, RecordIndex }
 
 pub fn itself<T: Copy>(value: T) -> T { value }
 
@@ -10,4 +10,10 @@ pub fn by_halves(a: Int, b: Int) -> Bool { a / 2 < b / 2 }
 
 pub fn ids<R: Owned, K: Owned, P: Owned>(range: Range<R, K, P>) -> List<Int> {
   range.map(row => Int(row.id))
+}
+
+pub fn save_and_load<R: Owned + Copy, I: Copy + record of RecordIndex<R>>(
+  original: Collection<R, I>,
+) {
+  expect Collection<R, I>.load(original.save(), original.by).size() == original.size()
 }
