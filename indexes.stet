@@ -18,8 +18,12 @@ pub trait RecordIndex<R: Owned>: Owned edits {
   // Whether the index has just what it should for these rows, no two of which it forbids.
   internal spec agrees_with(self, stored: ById<R>) -> Bool
 
-  // Returns two rows that couldn't both be in the index once the edits were made.
-  internal find_clash(self, edits: Edits<R>) -> Clash<R>? uses nothing
+  // This is called on every index before any is changed, and has two duties. It returns two rows
+  // that couldn't both be in the index once the edits were made. And it calls the key function on
+  // each record that the edits would store, even in an index that can't have a clash. A page or a
+  // terminal program outlives a panic, so one mustn't come when some indexes have been changed.
+  internal check_edits(self, edits: Edits<R>) -> Clash<R>? uses nothing
+
   internal make_edits(edit self, edits: Edits<R>) uses nothing
   internal clear(edit self) uses nothing
 }
@@ -92,7 +96,7 @@ pub Unique<R, K, P> is RecordIndex<R> {
     @sorted.mirrors(stored, @key_of) and @sorted.has_unique_keys()
   }
 
-  fn find_clash(self, edits: Edits<R>) -> Clash<R>? {
+  fn check_edits(self, edits: Edits<R>) -> Clash<R>? {
     claim if @sorted.is_valid()
         and @sorted.has_unique_keys()
         and every id, change in edits { change.is_for(id) } {
@@ -283,9 +287,8 @@ pub Grouped<R, K, P> is RecordIndex<R> {
   spec fn forbids(self, _a: R, _b: R) -> Bool { false }
   spec fn agrees_with(self, stored: ById<R>) -> Bool { @sorted.mirrors(stored, @key_of) }
 
-  fn find_clash(self, edits: Edits<R>) -> Clash<R>? {
-    // A page or a terminal program outlives a panic. So if the key function is going to panic on a
-    // record, it should do that now, and not when some of the indexes have been changed.
+  fn check_edits(self, edits: Edits<R>) -> Clash<R>? {
+    // Nothing can clash, but a key function that's going to panic has to do so now.
     for _, change in edits {
       if change.after is some(row) { _ = @key_of(row.record) }
     }

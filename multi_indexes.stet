@@ -57,7 +57,7 @@ pub MultiUnique<R, K, P> is RecordIndex<R> {
     @sorted.mirrors_each(stored, @lister) and @sorted.shares_no_key()
   }
 
-  fn find_clash(self, edits: Edits<R>) -> Clash<R>? {
+  fn check_edits(self, edits: Edits<R>) -> Clash<R>? {
     claim every stored: ById<R> {
       if @agrees_with(stored) and every id, change in edits { change.is_for(id) } {
         if result is some((first, second)) {
@@ -211,8 +211,8 @@ pub MultiGrouped<R, K, P> is RecordIndex<R> {
   spec fn forbids(self, _a: R, _b: R) -> Bool { false }
   spec fn agrees_with(self, stored: ById<R>) -> Bool { @sorted.mirrors_each(stored, @lister) }
 
-  fn find_clash(self, edits: Edits<R>) -> Clash<R>? {
-    // As in a Grouped, a key function that's going to panic should do so before anything changes.
+  fn check_edits(self, edits: Edits<R>) -> Clash<R>? {
+    // Nothing can clash, but a key function that's going to panic has to do so now.
     for _, change in edits {
       if change.after is some(row) { _ = @lister.keys_of(row.record) }
     }

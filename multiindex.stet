@@ -276,7 +276,7 @@ fn Collection.check(self, draft: Draft<R>) fails Conflict<R> {
   }
 
   for part in I {
-    if @by[part].find_clash(draft.edits) is some((first, second)) {
+    if @by[part].check_edits(draft.edits) is some((first, second)) {
       index = if I.facts.is_tuple { "{part.index}" } else { "{part.name}" }
       fail Conflict { index, first: @claimant(first.value), second: @claimant(second.value) }
     }

@@ -15,8 +15,11 @@ pub fn ascending_float<F: Number>(a: F, b: F) -> Bool {
 
 pub fn descending_float<F: Number>(a: F, b: F) -> Bool { ascending_float(b, a) }
 
-// Orders a compound key by its first part and then by its second, each in its own way. Leave out
-// the two keys, as in `pairwise(_, _, ascending, descending)`. For more parts, nest the pairs.
+// Orders a pair by its first item and then by its second, each in its own way. Leave out the two
+// keys, as in `pairwise(_, _, ascending, descending)`. For more items, nest the pairs.
+//
+// This is one ordering of the whole key, so it gives an index no prefixes. For those, make the
+// index with `compound` and TwoParts.
 pub fn pairwise<A, B>(
   a: (A, B),
   b: (A, B),

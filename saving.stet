@@ -121,10 +121,11 @@ fn Saved.into_draft(take self) -> Draft<R> fails BadId<R> {
       every i in 0..j { sorted[i].id != sorted[j].id }
     }
 
+    // An id that's bad in several ways is named for the first of these.
     id = row.id
     if Int(id) < 1 { fail BadId { id, reason: :below_one } }
-    if draft.edits.has(id) { fail BadId { id, reason: :repeated } }
     if id >= @next_id { fail BadId { id, reason: :too_high } }
+    if draft.edits.has(id) { fail BadId { id, reason: :repeated } }
     draft.edits[id] = Edit { before: none, after: Frozen.of(row) }
   }
 

@@ -61,6 +61,8 @@ fn SortedRows.position_for(self, sought: Entry<R, K>) -> Size {
     every at, entry in @items() { (at < result) == @goes_before(entry, sought) }
   }
 
+  // The keys decide, and the ids only break a tie. But comparing the ids first shows which way a
+  // tie would go, so each step needs one call of the user's ordering and not two.
   @entries.partition_point(entry => {
     if entry.id < sought.id {
       not @precedes(sought.key, entry.key)
