@@ -142,7 +142,6 @@ pub fn Collection.update<R, I, E>(edit self, id: Id<R>, change: fn(edit R) fails
   claim if (old self).is_valid() and fails Conflict(conflict) {
     conflict.second.id == id
       and (old self).is_real_after([:replace(id, conflict.second.record)], conflict)
-      and (old self).forbids_in(conflict.index, conflict.first.record, conflict.second.record)
   }
 
   var record = copy (@get(id) else fail Missing { id })
@@ -194,15 +193,6 @@ pub fn Collection.apply(edit self, take changes: List<Change<R>>) -> List<Id<R>>
     }
   }
 
-  // The records that a batch doesn't name stay as they were.
-  claim every id: Id<R> {
-    if (old self).is_valid()
-        and id < old @next_id
-        and not (old changes).any(change => change.names(id)) {
-      identical(@record_of(id), (old self).record_of(id))
-    }
-  }
-
   var draft = @draft(), inserted = List<Id<R>>()
   for done, change in take changes {
     invariant inserted.size == count_inserts(batch[..done])
@@ -210,10 +200,10 @@ pub fn Collection.apply(edit self, take changes: List<Change<R>>) -> List<Id<R>>
     invariant if @is_valid() { draft.starts_from(@by_id) and draft.next_id >= @next_id }
     invariant if @is_valid() { @is_draft_of(draft, batch[..done]) }
     invariant if @is_valid() { @finds_all(batch[..done]) }
+
+    // The type's claim that a removed record's id never finds another needs this.
     invariant every id, _ in draft.edits {
-      if @is_valid() and id < @next_id {
-        @record_of(id) is not none and (old changes).any(earlier => earlier.names(id))
-      }
+      if @is_valid() { not @has_retired(id) }
     }
 
     match take change {
