@@ -48,23 +48,30 @@ spec fn SortedRows.differs_only_at(
   }
 }
 
-spec fn Edit.is_for(self, id: Id<R>) -> Bool {
-  (@before?.id else id) == id and (@after?.id else id) == id
+// Whether each edit is under the id of its own rows.
+spec fn are_filed_by_id<R: Owned>(edits: Edits<R>) -> Bool {
+  every id, change in edits {
+    (change.before?.id else id) == id and (change.after?.id else id) == id
+  }
 }
 
 spec fn SortedRows.row_of(self, id: Id<R>) -> Frozen<Row<R>>? { @entry_of(id)?.row }
 
+// Whether each edit starts from the row that's stored under its id.
+spec fn start_from<R: Owned>(edits: Edits<R>, stored: ById<R>) -> Bool {
+  are_filed_by_id(edits)
+    and every id, change in edits { identical(change.before, stored.row_of(id)) }
+}
+
+// Returns a record's row as it would be once the edits were made.
+spec fn row_after<R: Owned>(stored: ById<R>, edits: Edits<R>, id: Id<R>) -> Frozen<Row<R>>? {
+  if edits.get(id) is some(change) { change.after } else { stored.row_of(id) }
+}
+
 // Whether the edits start from one set of rows and end with another.
 spec fn leads_to<R: Owned>(stored: ById<R>, edits: Edits<R>, next: ById<R>) -> Bool {
-  (every id, change in edits {
-    change.is_for(id) and identical(change.before, stored.row_of(id))
-  })
-    and every id: Id<R> {
-      identical(
-        next.row_of(id),
-        if edits.get(id) is some(change) { change.after } else { stored.row_of(id) },
-      )
-    }
+  start_from(edits, stored)
+    and every id: Id<R> { identical(next.row_of(id), row_after(stored, edits, id)) }
 }
 
 // Whether there's an entry for each stored row that has a key, and no other.
@@ -189,23 +196,16 @@ spec fn SortedRows.has_ids_from_one_until(self, next_id: Id<R>) -> Bool {
   Int(next_id) >= 1 and every id: Id<R> { 1 <= Int(id) < Int(next_id) or @entry_of(id) is none }
 }
 
-// Returns a record's row as it would be once the draft was committed.
-spec fn Draft.row_of(self, stored: ById<R>, id: Id<R>) -> Frozen<Row<R>>? {
-  if @edits.get(id) is some(change) { change.after } else { stored.row_of(id) }
+spec fn Draft.record_of(self, stored: ById<R>, id: Id<R>) -> R? {
+  row_after(stored, @edits, id)?.record
 }
 
-spec fn Draft.record_of(self, stored: ById<R>, id: Id<R>) -> R? { @row_of(stored, id)?.record }
-
-// Whether each edit starts from the row that's stored now, and no id in use could be given out
-// again.
+// Whether the draft's edits start from these rows, and no id in use could be given out again.
 spec fn Draft.starts_from(self, stored: ById<R>) -> Bool {
   is_keyed_by_id(stored)
     and stored.has_ids_from_one_until(@next_id)
-    and every id, change in @edits {
-      1 <= Int(id) < Int(@next_id)
-        and change.is_for(id)
-        and identical(change.before, stored.row_of(id))
-    }
+    and start_from(@edits, stored)
+    and every id, _ in @edits { 1 <= Int(id) < Int(@next_id) }
 }
 
 // Returns the first index that would have two records that it forbids. `record_at` gives the

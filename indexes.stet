@@ -97,9 +97,7 @@ pub Unique<R, K, P> is RecordIndex<R> {
   }
 
   fn check_edits(self, edits: Edits<R>) -> Clash<R>? {
-    claim if @sorted.is_valid()
-        and @sorted.has_unique_keys()
-        and every id, change in edits { change.is_for(id) } {
+    claim if @sorted.is_valid() and @sorted.has_unique_keys() and are_filed_by_id(edits) {
       if result is some((first, second)) {
         @would_share_key(edits, first.id, second.id)
           and edits.has(second.id)
@@ -131,10 +129,8 @@ pub Unique<R, K, P> is RecordIndex<R> {
 
 // Returns the entries that the edited records would have.
 fn Unique.arrivals(self, edits: Edits<R>) -> List<Entry<R, K>> {
-  spec are_labeled = every id, change in edits { change.is_for(id) }
-
-  claim if are_labeled { has_distinct_ids(result) }
-  claim if are_labeled {
+  claim if are_filed_by_id(edits) { has_distinct_ids(result) }
+  claim if are_filed_by_id(edits) {
     every entry in result {
       edits.has(entry.id) and identical(some(entry), @entry_after(edits, entry.id))
     }
@@ -148,7 +144,7 @@ fn Unique.arrivals(self, edits: Edits<R>) -> List<Entry<R, K>> {
 
   var entries = List<Entry<R, K>>()
   for _, change in edits {
-    invariant if are_labeled {
+    invariant if are_filed_by_id(edits) {
       every entry in entries {
         edits.has(entry.id)
           and not _rest.has(entry.id)

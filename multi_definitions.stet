@@ -60,11 +60,6 @@ spec fn SortedRows.shares_no_key(self) -> Bool {
   every a in @items(), b in @items() { a.id == b.id or not @is_same_key(a.key, b.key) }
 }
 
-// Returns a record's row as it would be once the edits were made.
-spec fn row_after<R: Owned>(stored: ById<R>, edits: Edits<R>, id: Id<R>) -> Frozen<Row<R>>? {
-  if edits.get(id) is some(change) { change.after } else { stored.row_of(id) }
-}
-
 spec fn MultiUnique.forbids_rows(self, a: Frozen<Row<R>>?, b: Frozen<Row<R>>?) -> Bool {
   a is some(first) and b is some(second) and @forbids(first.record, second.record)
 }

@@ -59,7 +59,7 @@ pub MultiUnique<R, K, P> is RecordIndex<R> {
 
   fn check_edits(self, edits: Edits<R>) -> Clash<R>? {
     claim every stored: ById<R> {
-      if @agrees_with(stored) and every id, change in edits { change.is_for(id) } {
+      if @agrees_with(stored) and are_filed_by_id(edits) {
         if result is some((first, second)) {
           first.id != second.id
             and @forbids(first.record, second.record)
@@ -77,7 +77,7 @@ pub MultiUnique<R, K, P> is RecordIndex<R> {
     arrivals = @arrivals(edits)
     prove every stored: ById<R>, id: Id<R> {
       if @agrees_with(stored)
-          and (every other, change in edits { change.is_for(other) })
+          and are_filed_by_id(edits)
           and row_after(stored, edits, id) is some(row) {
         if edits.has(id) {
           @sorted.has_every_key_in(arrivals, id, @lister.keys_of(row.record))
@@ -90,7 +90,7 @@ pub MultiUnique<R, K, P> is RecordIndex<R> {
     // The claim is about records' lists of keys, but the searches below only see entries.
     prove every stored: ById<R>, a: Id<R>, b: Id<R> {
       if @agrees_with(stored)
-          and (every other, change in edits { change.is_for(other) })
+          and are_filed_by_id(edits)
           and a != b
           and @forbids_rows(row_after(stored, edits, a), row_after(stored, edits, b)) {
         @sorted.has_clash(arrivals, edits)
@@ -133,8 +133,7 @@ pub MultiUnique<R, K, P> is RecordIndex<R> {
 
 // Returns the entries that the edited records would have.
 fn MultiUnique.arrivals(self, edits: Edits<R>) -> List<Entry<R, K>> {
-  spec are_labeled = every id, change in edits { change.is_for(id) }
-  spec is_ready = are_labeled and @sorted.has_lawful_ordering()
+  spec is_ready = are_filed_by_id(edits) and @sorted.has_lawful_ordering()
 
   claim if is_ready { @sorted.has_no_repeat_in(result) }
   claim if is_ready {
@@ -234,7 +233,7 @@ pub MultiGrouped<R, K, P> is RecordIndex<R> {
 // Replaces all of each edited record's entries, since even a key that it keeps needs the new row.
 fn SortedRows.make_edits_to_each(edit self, edits: Edits<R>, lister: KeyLister<R, K>) {
   spec is_up_to_date = (old self).is_sorted()
-    and (every id, change in edits { change.is_for(id) })
+    and are_filed_by_id(edits)
     and every entry: Entry<R, K> {
       if edits.get(entry.id) is some(change) {
         (old self).has(entry) == (old self).is_due(entry, change.before, lister)

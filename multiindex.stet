@@ -244,7 +244,9 @@ fn Collection.commit(edit self, draft: Draft<R>) fails Conflict<R> {
 
   claim if is_ready and succeeds { @is_valid() }
   claim if is_ready and succeeds {
-    every id: Id<R> { identical(@by_id.row_of(id), draft.row_of(old @by_id, id)) }
+    every id: Id<R> {
+      identical(@by_id.row_of(id), row_after(old @by_id, draft.edits, id))
+    }
   }
 
   @check(draft)

@@ -171,7 +171,7 @@ spec fn Saved.has_both_of(self, conflict: Conflict<R>) -> Bool {
 }
 
 spec fn Draft.only_inserts(self) -> Bool {
-  Int(@next_id) >= 1 and every id, change in @edits {
-    1 <= Int(id) < Int(@next_id) and change.is_for(id) and change.before is none
-  }
+  Int(@next_id) >= 1
+    and are_filed_by_id(@edits)
+    and every id, change in @edits { 1 <= Int(id) < Int(@next_id) and change.before is none }
 }

@@ -131,9 +131,11 @@ fn SortedRows.overwrite(edit self, take entry: Entry<R, K>) {
 
 // Two entries may have the same key partway through, as they do in a swap.
 fn SortedRows.make_edits(edit self, edits: Edits<R>, key_of: fn(Row<R>) -> K?) {
-  spec is_up_to_date = (old self).is_valid() and every id, change in edits {
-    change.is_for(id) and identical((old self).entry_of(id), entry_for(change.before, key_of))
-  }
+  spec is_up_to_date = (old self).is_valid()
+    and are_filed_by_id(edits)
+    and every id, change in edits {
+      identical((old self).entry_of(id), entry_for(change.before, key_of))
+    }
 
   claim @is_ordered_like(old self)
   claim if is_up_to_date {
