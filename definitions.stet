@@ -37,6 +37,13 @@ spec fn SortedRows.entry_of(self, id: Id<R>) -> Entry<R, K>? {
   @items().first_where(entry => entry.id == id)
 }
 
+// This takes a proof from the entries themselves to what `entry_of` says of them.
+proof fn each_entry_is_found_by_id<R: Owned, K: Owned, P: Owned>(rows: SortedRows<R, K, P>) {
+  claim if rows.is_valid() {
+    every entry in rows.items() { identical(rows.entry_of(entry.id), some(entry)) }
+  }
+}
+
 spec fn SortedRows.differs_only_at(
   self,
   before: SortedRows<R, K, P>,
@@ -86,24 +93,6 @@ spec fn has_distinct_ids<R: Owned, K: Owned>(entries: [Entry<R, K>]) -> Bool {
   every j in 0..entries.size {
     every i in 0..j { entries[i].id != entries[j].id }
   }
-}
-
-spec fn SortedRows.share_key(self, a: Entry<R, K>?, b: Entry<R, K>?) -> Bool {
-  a is some(first) and b is some(second) and @is_same_key(first.key, second.key)
-}
-
-spec fn SortedRows.has_unique_keys(self) -> Bool {
-  every a: Id<R>, b: Id<R> { a == b or not @share_key(@entry_of(a), @entry_of(b)) }
-}
-
-// Returns a record's entry as it would be once the edits were made.
-spec fn Unique.entry_after(self, edits: Edits<R>, id: Id<R>) -> Entry<R, K>? {
-  change = edits.get(id) else return @sorted.entry_of(id)
-  entry_for(change.after, row => @key_of(row.record))
-}
-
-spec fn Unique.would_share_key(self, edits: Edits<R>, a: Id<R>, b: Id<R>) -> Bool {
-  a != b and @sorted.share_key(@entry_after(edits, a), @entry_after(edits, b))
 }
 
 // Whether the entries are ordered by the parts of their keys, and each part's ordering is lawful.

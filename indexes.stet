@@ -71,7 +71,7 @@ pub fn Unique.get(self, key: K) -> read Row<R>? {
     identical(@sorted.row_of(row.id)?.value, some(row))
   }
 
-  claim if @sorted.is_valid() and @sorted.has_unique_keys() {
+  claim if @sorted.is_valid() and @sorted.shares_no_key() {
     every id: Id<R> {
       (result?.id == id)
         == (@sorted.entry_of(id) is some(entry) and @sorted.is_same_key(entry.key, key))
@@ -93,18 +93,13 @@ pub Unique<R, K, P> is RecordIndex<R> {
   }
 
   spec fn agrees_with(self, stored: ById<R>) -> Bool {
-    @sorted.mirrors(stored, @key_of) and @sorted.has_unique_keys()
+    @sorted.mirrors(stored, @key_of) and @sorted.shares_no_key()
   }
 
   fn check_edits(self, edits: Edits<R>) -> Clash<R>? {
-    claim if @sorted.is_valid() and @sorted.has_unique_keys() and are_filed_by_id(edits) {
-      if result is some((first, second)) {
-        @would_share_key(edits, first.id, second.id)
-          and edits.has(second.id)
-          and identical(some(first), @entry_after(edits, first.id)?.row)
-          and identical(some(second), @entry_after(edits, second.id)?.row)
-      } else {
-        every a: Id<R>, b: Id<R> { not @would_share_key(edits, a, b) }
+    claim every stored: ById<R> {
+      if @agrees_with(stored) and are_filed_by_id(edits) {
+        if result is some(clash) { @is_real(clash, stored, edits) } else { @allows(stored, edits) }
       }
     }
 
@@ -116,12 +111,13 @@ pub Unique<R, K, P> is RecordIndex<R> {
     claim every stored: ById<R>, next: ById<R> {
       if (old self).agrees_with(stored)
           and leads_to(stored, edits, next)
-          and every a: Id<R>, b: Id<R> { not (old self).would_share_key(edits, a, b) } {
+          and (old self).allows(stored, edits) {
         @agrees_with(next)
       }
     }
 
     @sorted.make_edits(edits, row => @key_of(row.record))
+    proof each_entry_is_found_by_id(@sorted)
   }
 
   fn clear(edit self) { @sorted.entries = Tree.new() }
@@ -131,24 +127,18 @@ pub Unique<R, K, P> is RecordIndex<R> {
 fn Unique.arrivals(self, edits: Edits<R>) -> List<Entry<R, K>> {
   claim if are_filed_by_id(edits) { has_distinct_ids(result) }
   claim if are_filed_by_id(edits) {
-    every entry in result {
-      edits.has(entry.id) and identical(some(entry), @entry_after(edits, entry.id))
-    }
+    every entry in result { identical(some(entry), @arrival_for(edits, entry.id)) }
   }
 
   claim every id, _ in edits {
-    if @entry_after(edits, id) is some(entry) {
-      any found in result { identical(found, entry) }
-    }
+    if @arrival_for(edits, id) is some(entry) { is_among(entry, result) }
   }
 
   var entries = List<Entry<R, K>>()
   for _, change in edits {
     invariant if are_filed_by_id(edits) {
       every entry in entries {
-        edits.has(entry.id)
-          and not _rest.has(entry.id)
-          and identical(some(entry), @entry_after(edits, entry.id))
+        not _rest.has(entry.id) and identical(some(entry), @arrival_for(edits, entry.id))
       }
     }
 
@@ -158,24 +148,14 @@ fn Unique.arrivals(self, edits: Edits<R>) -> List<Entry<R, K>> {
   entries
 }
 
+// Returns the entry that the edits give a record, or none if they leave it alone or without one.
+spec fn Unique.arrival_for(self, edits: Edits<R>, id: Id<R>) -> Entry<R, K>? {
+  entry_for(edits.get(id)?.after, row => @key_of(row.record))
+}
+
 // Returns a row that the edits leave alone, and an arrival that wants its key. A row that's being
 // edited doesn't count, since it's among the arrivals if it keeps its key.
 fn SortedRows.find_taken_key(self, arrivals: [Entry<R, K>], edits: Edits<R>) -> Clash<R>? {
-  claim if @is_valid() and @has_unique_keys() {
-    if result is some((held, wanted)) {
-      not edits.has(held.id)
-        and @entry_of(held.id) is some(holder)
-        and identical(holder.row, held)
-        and any arrival in arrivals {
-          identical(arrival.row, wanted) and @is_same_key(holder.key, arrival.key)
-        }
-    } else {
-      every arrival in arrivals, id: Id<R> {
-        edits.has(id) or not @share_key(@entry_of(id), arrival)
-      }
-    }
-  }
-
   claim if @is_sorted() and @shares_no_key() {
     if result is some(clash) {
       any holder in @items(), arrival in arrivals {

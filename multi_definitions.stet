@@ -60,8 +60,25 @@ spec fn SortedRows.shares_no_key(self) -> Bool {
   every a in @items(), b in @items() { a.id == b.id or not @is_same_key(a.key, b.key) }
 }
 
-spec fn MultiUnique.forbids_rows(self, a: Frozen<Row<R>>?, b: Frozen<Row<R>>?) -> Bool {
+spec fn RecordIndex.forbids_rows(self, a: Frozen<Row<R>>?, b: Frozen<Row<R>>?) -> Bool {
   a is some(first) and b is some(second) and @forbids(first.record, second.record)
+}
+
+// Whether the edits would leave no two records that the index forbids.
+spec fn RecordIndex.allows(self, stored: ById<R>, edits: Edits<R>) -> Bool {
+  every a: Id<R>, b: Id<R> {
+    a == b or not @forbids_rows(row_after(stored, edits, a), row_after(stored, edits, b))
+  }
+}
+
+// Whether the edits would leave these two rows, which the index forbids, and edit the second.
+spec fn RecordIndex.is_real(self, clash: Clash<R>, stored: ById<R>, edits: Edits<R>) -> Bool {
+  (first, second) = clash
+  first.id != second.id
+    and @forbids(first.record, second.record)
+    and edits.has(second.id)
+    and identical(some(first), row_after(stored, edits, first.id))
+    and identical(some(second), row_after(stored, edits, second.id))
 }
 
 // Whether each of a row's keys ties with that of an entry that it should have.

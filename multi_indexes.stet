@@ -60,17 +60,7 @@ pub MultiUnique<R, K, P> is RecordIndex<R> {
   fn check_edits(self, edits: Edits<R>) -> Clash<R>? {
     claim every stored: ById<R> {
       if @agrees_with(stored) and are_filed_by_id(edits) {
-        if result is some((first, second)) {
-          first.id != second.id
-            and @forbids(first.record, second.record)
-            and edits.has(second.id)
-            and identical(some(first), row_after(stored, edits, first.id))
-            and identical(some(second), row_after(stored, edits, second.id))
-        } else {
-          every a: Id<R>, b: Id<R> {
-            a == b or not @forbids_rows(row_after(stored, edits, a), row_after(stored, edits, b))
-          }
-        }
+        if result is some(clash) { @is_real(clash, stored, edits) } else { @allows(stored, edits) }
       }
     }
 
@@ -118,9 +108,7 @@ pub MultiUnique<R, K, P> is RecordIndex<R> {
     claim every stored: ById<R>, next: ById<R> {
       if (old self).agrees_with(stored)
           and leads_to(stored, edits, next)
-          and every a: Id<R>, b: Id<R> {
-            a == b or not (old self).forbids_rows(next.row_of(a), next.row_of(b))
-          } {
+          and (old self).allows(stored, edits) {
         @agrees_with(next)
       }
     }

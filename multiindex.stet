@@ -220,10 +220,7 @@ pub fn Collection.apply(edit self, take changes: List<Change<R>>) -> List<Id<R>>
 fn find_row<R: Owned>(stored: ById<R>, id: Id<R>) -> read Frozen<Row<R>>? {
   claim if is_keyed_by_id(stored) { identical(result, stored.row_of(id)) }
 
-  prove if stored.is_valid() {
-    every entry in stored.items() { identical(stored.entry_of(entry.id), some(entry)) }
-  }
-
+  proof each_entry_is_found_by_id(stored)
   (try stored.first_with(id)).row
 }
 
