@@ -31,7 +31,7 @@ spec fn SortedRows.is_sorted(self) -> Bool {
 }
 
 // Whether the entries are sorted, and no record has more than one.
-spec fn SortedRows.is_valid(self) -> Bool { @is_sorted() and has_distinct_ids(@items()) }
+spec fn SortedRows.is_single_keyed(self) -> Bool { @is_sorted() and has_distinct_ids(@items()) }
 
 spec fn SortedRows.entry_of(self, id: Id<R>) -> Entry<R, K>? {
   @items().first_where(entry => entry.id == id)
@@ -39,20 +39,47 @@ spec fn SortedRows.entry_of(self, id: Id<R>) -> Entry<R, K>? {
 
 // This takes a proof from the entries themselves to what `entry_of` says of them.
 proof fn each_entry_is_found_by_id<R: Owned, K: Owned, P: Owned>(rows: SortedRows<R, K, P>) {
-  claim if rows.is_valid() {
+  claim if rows.is_single_keyed() {
     every entry in rows.items() { identical(rows.entry_of(entry.id), some(entry)) }
   }
 }
 
+// Whether the only difference from earlier rows is that one record has just this entry, or none.
 spec fn SortedRows.differs_only_at(
   self,
   before: SortedRows<R, K, P>,
   id: Id<R>,
   entry: Entry<R, K>?,
 ) -> Bool {
-  every each_id: Id<R> {
-    identical(@entry_of(each_id), if each_id == id { entry } else { before.entry_of(each_id) })
+  every other: Entry<R, K> {
+    @has(other) == if other.id == id { identical(some(other), entry) } else { before.has(other) }
   }
+}
+
+// `add` and `remove` say which entries there are, and this says the same by id.
+proof fn changes_one_record<R: Owned, K: Owned, P: Owned>(
+  before: SortedRows<R, K, P>,
+  after: SortedRows<R, K, P>,
+  id: Id<R>,
+  entry: Entry<R, K>?,
+) {
+  require before.is_single_keyed(), after.is_sorted(), after.differs_only_at(before, id, entry)
+  require (entry?.id else id) == id
+  claim after.is_single_keyed()
+  claim every other: Id<R> {
+    identical(after.entry_of(other), if other == id { entry } else { before.entry_of(other) })
+  }
+
+  each_entry_is_found_by_id(before)
+  prove every a in after.items() { after.has(a) and (a.id == id or before.has(a)) }
+  prove every a in after.items() {
+    identical(some(a), if a.id == id { entry } else { before.entry_of(a.id) })
+  }
+
+  prove after.is_single_keyed()
+  each_entry_is_found_by_id(after)
+  prove every a in before.items() { before.has(a) and (a.id == id or after.has(a)) }
+  prove if entry is some(a) { after.has(a) }
 }
 
 // Whether each edit is under the id of its own rows.
@@ -83,7 +110,7 @@ spec fn leads_to<R: Owned>(stored: ById<R>, edits: Edits<R>, next: ById<R>) -> B
 
 // Whether there's an entry for each stored row that has a key, and no other.
 spec fn SortedRows.mirrors(self, stored: ById<R>, key_of: fn(R) -> K?) -> Bool {
-  @is_valid() and every id: Id<R> {
+  @is_single_keyed() and every id: Id<R> {
     identical(@entry_of(id), entry_for(stored.row_of(id), row => key_of(row.record)))
       and (stored.row_of(id)?.id else id) == id
   }
@@ -151,7 +178,7 @@ spec fn Range.is_part_of(self, wider: Range<R, K, P>, passes: fn(K) -> Bool) -> 
 
 // The same by id, which saves a user's proof a long search for each record's position.
 spec fn Range.has_ids_of(self, wider: Range<R, K, P>, passes: fn(K) -> Bool) -> Bool {
-  not wider.rows.is_valid() or every id: Id<R> {
+  not wider.rows.is_single_keyed() or every id: Id<R> {
     @includes(id)
       == (wider.includes(id) and wider.rows.entry_of(id) is some(entry) and passes(entry.key))
   }
@@ -176,7 +203,7 @@ pub spec fn Collection.has_indexes_like(self, indexes: I) -> Bool {
 }
 
 spec fn is_keyed_by_id<R: Owned>(stored: ById<R>) -> Bool {
-  stored.is_valid()
+  stored.is_single_keyed()
     and (every a: Id<R>, b: Id<R> { stored.precedes(a, b) == (a < b) })
     and every id: Id<R> { (stored.entry_of(id)?.key else id) == id }
 }

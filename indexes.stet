@@ -67,11 +67,11 @@ pub fn Unique.partial_compound<R, K, P: TwoOrMoreParts<K>>(
 pub fn Unique.get(self, key: K) -> read Row<R>? {
   from self
 
-  claim if @sorted.is_valid() and result is some(row) {
+  claim if @sorted.is_single_keyed() and result is some(row) {
     identical(@sorted.row_of(row.id)?.value, some(row))
   }
 
-  claim if @sorted.is_valid() and @sorted.shares_no_key() {
+  claim if @sorted.is_single_keyed() and @sorted.shares_no_key() {
     every id: Id<R> {
       (result?.id == id)
         == (@sorted.entry_of(id) is some(entry) and @sorted.is_same_key(entry.key, key))

@@ -110,7 +110,7 @@ pub proof fn is_in_order<R: Owned, K: Owned, P: Owned>(
   earlier: Int,
   later: Int,
 ) {
-  claim if range.rows.is_valid()
+  claim if range.rows.is_single_keyed()
       and earlier < later
       and range.get(earlier) is some(a)
       and range.get(later) is some(b) {

@@ -84,10 +84,6 @@ fn SortedRows.position_of(self, entry: Entry<R, K>) -> Size {
 
 fn SortedRows.add(edit self, take entry: Entry<R, K>) {
   claim @is_ordered_like(old self)
-  claim if (old self).is_valid() and (old self).entry_of((old entry).id) is none {
-    @is_valid() and @differs_only_at(old self, (old entry).id, old entry)
-  }
-
   claim if (old self).is_sorted()
       and every other in (old self).items() { not @is_repeat(other, old entry) } {
     @is_sorted()
@@ -106,7 +102,6 @@ fn SortedRows.add(edit self, take entry: Entry<R, K>) {
 
 fn SortedRows.remove(edit self, entry: Entry<R, K>) {
   claim @is_ordered_like(old self)
-  claim if (old self).is_valid() { @is_valid() and @differs_only_at(old self, entry.id, none) }
   claim if (old self).is_sorted() and (old self).has(entry) {
     @is_sorted() and every other: Entry<R, K> {
       @has(other) == ((old self).has(other) and not identical(other, entry))
@@ -119,10 +114,14 @@ fn SortedRows.remove(edit self, entry: Entry<R, K>) {
 // Replaces an entry by one that has the same id and the same key, and so belongs in the same place.
 fn SortedRows.overwrite(edit self, take entry: Entry<R, K>) {
   claim @is_ordered_like(old self)
-  claim if (old self).is_valid()
-      and (old self).entry_of((old entry).id) is some(leaving)
-      and @is_same_key(leaving.key, (old entry).key) {
-    @is_valid() and @differs_only_at(old self, (old entry).id, old entry)
+  claim every leaving: Entry<R, K> {
+    if (old self).is_sorted() and (old self).has(leaving) and @is_repeat(leaving, old entry) {
+      @is_sorted() and every other: Entry<R, K> {
+        @has(other)
+          == (identical(other, old entry)
+            or ((old self).has(other) and not identical(other, leaving)))
+      }
+    }
   }
 
   position = @position_of(entry)
@@ -131,7 +130,7 @@ fn SortedRows.overwrite(edit self, take entry: Entry<R, K>) {
 
 // Two entries may have the same key partway through, as they do in a swap.
 fn SortedRows.make_edits(edit self, edits: Edits<R>, key_of: fn(Row<R>) -> K?) {
-  spec is_up_to_date = (old self).is_valid()
+  spec is_up_to_date = (old self).is_single_keyed()
     and are_filed_by_id(edits)
     and every id, change in edits {
       identical((old self).entry_of(id), entry_for(change.before, key_of))
@@ -139,7 +138,7 @@ fn SortedRows.make_edits(edit self, edits: Edits<R>, key_of: fn(Row<R>) -> K?) {
 
   claim @is_ordered_like(old self)
   claim if is_up_to_date {
-    @is_valid() and every id: Id<R> {
+    @is_single_keyed() and every id: Id<R> {
       identical(
         @entry_of(id),
         if edits.get(id) is some(change) {
@@ -153,7 +152,7 @@ fn SortedRows.make_edits(edit self, edits: Edits<R>, key_of: fn(Row<R>) -> K?) {
 
   for _, change in edits {
     invariant if is_up_to_date {
-      @is_valid() and every other: Id<R> {
+      @is_single_keyed() and every other: Id<R> {
         identical(
           @entry_of(other),
           if not _rest.has(other) and edits.get(other) is some(done) {
@@ -174,11 +173,25 @@ fn SortedRows.make_edits(edit self, edits: Edits<R>, key_of: fn(Row<R>) -> K?) {
 fn SortedRows.exchange(edit self, leaving: Entry<R, K>?, take arriving: Entry<R, K>?) {
   claim @is_ordered_like(old self)
   claim every id: Id<R> {
-    if (old self).is_valid()
+    if (old self).is_single_keyed()
         and identical((old self).entry_of(id), leaving)
         and ((old arriving)?.id else id) == id {
-      @is_valid() and @differs_only_at(old self, id, old arriving)
+      @is_single_keyed() and every other: Id<R> {
+        identical(
+          @entry_of(other),
+          if other == id { old arriving } else { (old self).entry_of(other) },
+        )
+      }
     }
+  } by {
+    each_entry_is_found_by_id(old self)
+    prove every other: Entry<R, K> {
+      other.id != id or (old self).has(other) == identical(some(other), leaving)
+    }
+
+    prove @is_sorted()
+    prove @differs_only_at(old self, id, old arriving)
+    changes_one_record(old self, self, id, old arriving)
   }
 
   entry = take arriving else {
