@@ -2,7 +2,7 @@
 // a pub module, so users can't import it.
 
 import ./multiindex { Change, Collection, Id, MultiGrouped, MultiUnique, Range, Row, ascending }
-import ./multiindex { Saved }
+import ./multiindex { Saved, is_in_order }
 
 pub data Member { addresses: List<Text>, clubs: List<Int> }
 
@@ -93,4 +93,17 @@ pub fn in_club(members: Members, club: Int) -> Range<Member, Int> {
   }
 
   members.by.club.group(club)
+}
+
+pub proof fn clubs_rise_and_ties_are_by_id(members: Members, earlier: Int, later: Int) {
+  require are_sound(members), earlier < later
+
+  spec range = members.by.club.rows()
+
+  claim if range.with_keys().get(earlier) is some((a_club, a))
+      and range.with_keys().get(later) is some((b_club, b)) {
+    a_club < b_club or (a_club == b_club and a.id < b.id)
+  }
+
+  is_in_order(range, earlier, later)
 }

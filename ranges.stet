@@ -110,6 +110,15 @@ pub proof fn is_in_order<R: Owned, K: Owned, P: Owned>(
   earlier: Int,
   later: Int,
 ) {
+  claim if range.rows.is_sorted()
+      and earlier < later
+      and range.entry_at(earlier) is some(a)
+      and range.entry_at(later) is some(b) {
+    if range.is_reversed { range.rows.goes_before(b, a) } else { range.rows.goes_before(a, b) }
+  }
+
+  // Where a record has just one key, this says the same by id, so that a proof can get from the
+  // rows to their keys.
   claim if range.rows.is_single_keyed()
       and earlier < later
       and range.get(earlier) is some(a)
