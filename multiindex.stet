@@ -2,8 +2,9 @@
 
 pub module
 
-part definitions, drafts, indexes, key_parts, multi_definitions, multi_indexes, orderings, prefixes
-part range_keys, ranges, saving, sorted_rows
+part clashes, definitions, drafts, indexes_one_key, indexes_several_keys, key_parts
+part multi_definitions, orderings, prefixes, range_keys, ranges, record_index, saving, sorted_rows
+part sorted_rows_one_key, sorted_rows_several_keys
 
 import json { Json }
 import ./tree { Tree }

@@ -1,32 +1,6 @@
-// The kinds of index, and what a collection needs from each.
+// The kinds of index in which a record has at most one key.
 
 part of multiindex
-
-type Clash<R: Owned> = (Frozen<Row<R>>, Frozen<Row<R>>)
-
-// A collection's indexes are the fields of a record that the user declares, and each field has to
-// meet this trait. The collection goes through all of the fields itself, so none can be left out.
-pub trait RecordIndex<R: Owned>: Owned edits {
-  else "Each field has to be a Unique, Grouped, MultiUnique or MultiGrouped of the record type."
-
-  // Whether two indexes have the same key function and ordering.
-  internal spec is_like(self, other: Self) -> Bool
-
-  // Whether the index rules out having both of these records.
-  internal spec forbids(self, a: R, b: R) -> Bool
-
-  // Whether the index has just what it should for these rows, no two of which it forbids.
-  internal spec agrees_with(self, stored: ById<R>) -> Bool
-
-  // This is called on every index before any is changed, and has two duties. It returns two rows
-  // that couldn't both be in the index once the edits were made. And it calls the key function on
-  // each record that the edits would store, even in an index that can't have a clash. A page or a
-  // terminal program outlives a panic, so one mustn't come when some indexes have been changed.
-  internal check_edits(self, edits: Edits<R>) -> Clash<R>? uses nothing
-
-  internal make_edits(edit self, edits: Edits<R>) uses nothing
-  internal clear(edit self) uses nothing
-}
 
 // An index in which no two records have the same key.
 pub type Unique<R: Owned, K: Owned, P: Owned = WholeKey> {
@@ -151,61 +125,6 @@ fn Unique.arrivals(self, edits: Edits<R>) -> List<Entry<R, K>> {
 // Returns the entry that the edits give a record, or none if they leave it alone or without one.
 spec fn Unique.arrival_for(self, edits: Edits<R>, id: Id<R>) -> Entry<R, K>? {
   entry_for(edits.get(id)?.after, row => @key_of(row.record))
-}
-
-// Returns a row that the edits leave alone, and an arrival that wants its key. A row that's being
-// edited doesn't count, since it's among the arrivals if it keeps its key.
-fn SortedRows.find_taken_key(self, arrivals: [Entry<R, K>], edits: Edits<R>) -> Clash<R>? {
-  claim if @is_sorted() and @shares_no_key() {
-    if result is some(clash) {
-      any holder in @items(), arrival in arrivals {
-        not edits.has(holder.id)
-          and @is_same_key(holder.key, arrival.key)
-          and identical(clash, (holder.row, arrival.row))
-      }
-    } else {
-      every arrival in arrivals, holder in @items() {
-        edits.has(holder.id) or not @is_same_key(holder.key, arrival.key)
-      }
-    }
-  }
-
-  for arrival in arrivals {
-    if @first_with(arrival.key) is some(holder) and not edits.has(holder.id) {
-      return (holder.row, arrival.row)
-    }
-  }
-
-  none
-}
-
-// Returns two of these entries that have the same key under this ordering.
-fn SortedRows.find_repeated_key(self, take entries: List<Entry<R, K>>) -> Clash<R>? {
-  claim if @has_lawful_ordering() and @has_no_repeat_in(old entries) {
-    if result is some(clash) {
-      any a in old entries, b in old entries {
-        a.id != b.id and @is_same_key(a.key, b.key) and identical(clash, (a.row, b.row))
-      }
-    } else {
-      every a in old entries, b in old entries { a.id == b.id or not @is_same_key(a.key, b.key) }
-    }
-  }
-
-  entries.sort_with((a, b) => @precedes(a.key, b.key))
-  for at in 1..entries.size {
-    if not @precedes(entries[at - 1].key, entries[at].key) {
-      return (entries[at - 1].row, entries[at].row)
-    }
-  }
-
-  // The prover doesn't find this step by itself if the keys are floats.
-  prove if @has_lawful_ordering() {
-    every j in 0..entries.size {
-      every i in 0..j { @precedes(entries[i].key, entries[j].key) }
-    }
-  }
-
-  none
 }
 
 // An index in which any number of records may have the same key.

@@ -1,0 +1,59 @@
+// The two searches for a clash, which both kinds of unique index make. An arrival is an entry that
+// an edited record would have.
+
+part of multiindex
+
+// Returns a row that the edits leave alone, and an arrival that wants its key. A row that's being
+// edited doesn't count, since it's among the arrivals if it keeps its key.
+fn SortedRows.find_taken_key(self, arrivals: [Entry<R, K>], edits: Edits<R>) -> Clash<R>? {
+  claim if @is_sorted() and @shares_no_key() {
+    if result is some(clash) {
+      any holder in @items(), arrival in arrivals {
+        not edits.has(holder.id)
+          and @is_same_key(holder.key, arrival.key)
+          and identical(clash, (holder.row, arrival.row))
+      }
+    } else {
+      every arrival in arrivals, holder in @items() {
+        edits.has(holder.id) or not @is_same_key(holder.key, arrival.key)
+      }
+    }
+  }
+
+  for arrival in arrivals {
+    if @first_with(arrival.key) is some(holder) and not edits.has(holder.id) {
+      return (holder.row, arrival.row)
+    }
+  }
+
+  none
+}
+
+// Returns two of these entries that have the same key under this ordering.
+fn SortedRows.find_repeated_key(self, take entries: List<Entry<R, K>>) -> Clash<R>? {
+  claim if @has_lawful_ordering() and @has_no_repeat_in(old entries) {
+    if result is some(clash) {
+      any a in old entries, b in old entries {
+        a.id != b.id and @is_same_key(a.key, b.key) and identical(clash, (a.row, b.row))
+      }
+    } else {
+      every a in old entries, b in old entries { a.id == b.id or not @is_same_key(a.key, b.key) }
+    }
+  }
+
+  entries.sort_with((a, b) => @precedes(a.key, b.key))
+  for at in 1..entries.size {
+    if not @precedes(entries[at - 1].key, entries[at].key) {
+      return (entries[at - 1].row, entries[at].row)
+    }
+  }
+
+  // The prover doesn't find this step by itself if the keys are floats.
+  prove if @has_lawful_ordering() {
+    every j in 0..entries.size {
+      every i in 0..j { @precedes(entries[i].key, entries[j].key) }
+    }
+  }
+
+  none
+}
