@@ -57,3 +57,41 @@ fn SortedRows.find_repeated_key(self, take entries: List<Entry<R, K>>) -> Clash<
 
   none
 }
+
+// The claims above are written in terms of these definitions.
+
+spec fn SortedRows.shares_no_key(self) -> Bool {
+  every a in @items(), b in @items() { a.id == b.id or not @is_same_key(a.key, b.key) }
+}
+
+// Whether an arrival shares its key with another record's arrival, or with an entry that stays.
+spec fn SortedRows.has_clash(self, arrivals: [Entry<R, K>], edits: Edits<R>) -> Bool {
+  (any a in arrivals, b in arrivals { a.id != b.id and @is_same_key(a.key, b.key) })
+    or any arrival in arrivals, holder in @items() {
+      not edits.has(holder.id) and @is_same_key(holder.key, arrival.key)
+    }
+}
+
+// If two records' lists share a key, then so do two of their entries.
+proof fn shared_key_is_a_clash<R: Owned, K: Owned, P: Owned>(
+  rows: SortedRows<R, K, P>,
+  arrivals: [Entry<R, K>],
+  edits: Edits<R>,
+  a: Id<R>,
+  a_keys: [K],
+  b: Id<R>,
+  b_keys: [K],
+) {
+  require rows.has_lawful_ordering(), rows.shares_no_key(), a != b
+  require rows.has_every_key_in(if edits.has(a) { arrivals } else { rows.items() }, a, a_keys)
+  require rows.has_every_key_in(if edits.has(b) { arrivals } else { rows.items() }, b, b_keys)
+  require any first in a_keys, second in b_keys { rows.is_same_key(first, second) }
+  claim rows.has_clash(arrivals, edits)
+
+  a_entries = if edits.has(a) { arrivals } else { rows.items() }
+  b_entries = if edits.has(b) { arrivals } else { rows.items() }
+  prove any x in a_entries, key in b_keys { x.id == a and rows.is_same_key(x.key, key) }
+  prove any x in a_entries, y in b_entries {
+    x.id == a and y.id == b and rows.is_same_key(x.key, y.key)
+  }
+}

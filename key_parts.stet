@@ -183,3 +183,27 @@ fn decided_by<T>(precedes: fn(T, T) -> Bool, a: T, b: T) -> Bool? {
 }
 
 fn precedes_by_parts<K, P: TwoOrMoreParts<K>>(a: K, b: K, parts: P) -> Bool { parts.precedes(a, b) }
+
+// The claims above are written in terms of these definitions.
+
+// Whether one of a key's parts ties with a value.
+spec fn has_first<K, P: TwoOrMoreParts<K>>(parts: P, key: K, value: P.First) -> Bool {
+  not parts.first_is_before(key, value) and not parts.first_is_after(key, value)
+}
+
+spec fn has_second<K, P: ThreeOrMoreParts<K>>(parts: P, key: K, value: P.Second) -> Bool {
+  not parts.second_is_before(key, value) and not parts.second_is_after(key, value)
+}
+
+spec fn has_third<K, P: FourOrMoreParts<K>>(parts: P, key: K, value: P.Third) -> Bool {
+  not parts.third_is_before(key, value) and not parts.third_is_after(key, value)
+}
+
+spec fn share_first<K, P: TwoOrMoreParts<K>>(parts: P, a: K, b: K) -> Bool {
+  any value: P.First { has_first(parts, a, value) and has_first(parts, b, value) }
+}
+
+spec fn share_first_two<K, P: ThreeOrMoreParts<K>>(parts: P, a: K, b: K) -> Bool {
+  share_first(parts, a, b)
+    and any value: P.Second { has_second(parts, a, value) and has_second(parts, b, value) }
+}

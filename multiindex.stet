@@ -2,8 +2,8 @@
 
 pub module
 
-part clashes, definitions, drafts, indexes_one_key, indexes_several_keys, key_parts
-part multi_definitions, orderings, prefixes, range_keys, ranges, record_index, saving, sorted_rows
+part clashes, collection_terms, drafts, indexes_one_key, indexes_several_keys, key_parts, orderings
+part prefixes, public_terms, range_keys, ranges, record_index, saving, sorted_rows
 part sorted_rows_one_key, sorted_rows_several_keys
 
 import json { Json }

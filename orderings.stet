@@ -28,3 +28,9 @@ pub fn pairwise<A, B>(
 ) -> Bool {
   first_precedes(a.0, b.0) or (not first_precedes(b.0, a.0) and second_precedes(a.1, b.1))
 }
+
+// Whether the user's function is a strict weak ordering, as a sort needs.
+spec fn is_lawful<T>(precedes: fn(T, T) -> Bool) -> Bool {
+  (every a: T, b: T { not (precedes(a, b) and precedes(b, a)) })
+    and every a: T, b: T, c: T { not precedes(a, c) or precedes(a, b) or precedes(b, c) }
+}

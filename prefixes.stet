@@ -139,3 +139,27 @@ fn Range.trimmed(self, is_early: fn(K) -> Bool, is_late: fn(K) -> Bool) -> Range
     @rows.entries.partition_point_in(@start, @end, entry => not is_late(entry.key)),
   )
 }
+
+// The claims above are written in terms of these definitions.
+
+// Whether the entries are ordered by the parts of their keys, and each part's ordering is lawful.
+spec fn SortedRows.goes_by_parts<R, K, P: TwoOrMoreParts<K>>(self) -> Bool {
+  @parts.are_lawful() and every a: K, b: K { @precedes(a, b) == @parts.precedes(a, b) }
+}
+
+// Whether a range's keys that pass a test come before all those that don't, in the index's order.
+spec fn Range.is_split_by(self, passes: fn(K) -> Bool) -> Bool {
+  every j in @start..@end {
+    every i in @start..j {
+      passes(@rows.items()[i].key) or not passes(@rows.items()[j].key)
+    }
+  }
+}
+
+// The same by id, which saves a user's proof a long search for each record's position.
+spec fn Range.has_ids_of(self, wider: Range<R, K, P>, passes: fn(K) -> Bool) -> Bool {
+  not wider.rows.is_single_keyed() or every id: Id<R> {
+    @includes(id)
+      == (wider.includes(id) and wider.rows.entry_of(id) is some(entry) and passes(entry.key))
+  }
+}

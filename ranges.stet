@@ -104,42 +104,17 @@ pub Range<R, K, P> is Iterator {
   }
 }
 
-// A range visits its index's entries by key and then by id, or in just the opposite order.
-pub proof fn is_in_order<R: Owned, K: Owned, P: Owned>(
-  range: Range<R, K, P>,
-  earlier: Int,
-  later: Int,
-) {
-  claim if range.rows.is_sorted()
-      and earlier < later
-      and range.entry_at(earlier) is some(a)
-      and range.entry_at(later) is some(b) {
-    if range.is_reversed { range.rows.goes_before(b, a) } else { range.rows.goes_before(a, b) }
-  }
+// The claims above are written in terms of these definitions.
 
-  // Where a record has just one key, this says the same by id, so that a proof can get from the
-  // rows to their keys.
-  claim if range.rows.is_single_keyed()
-      and earlier < later
-      and range.get(earlier) is some(a)
-      and range.get(later) is some(b) {
-    range.rows.entry_of(a.id) is some(first)
-      and range.rows.entry_of(b.id) is some(second)
-      and identical((first.row.value, second.row.value), (a, b))
-      and if range.is_reversed {
-        range.rows.goes_before(second, first)
-      } else {
-        range.rows.goes_before(first, second)
-      }
-  }
-}
+// Whether a range includes the entry at this position in its index.
+spec fn Range.covers(self, at: Int) -> Bool { @start <= at < @end }
 
-// The claims about lookups say what a range includes, and this ties that to what a caller can read.
-pub proof fn gets_what_it_includes<R: Owned, K: Owned, P: Owned>(range: Range<R, K, P>, id: Id<R>) {
-  claim range.includes(id) == any at in 0..range.size() { range.get(at)?.id == id }
-
-  prove every at in range.start..range.end {
-    range.get(if range.is_reversed { range.end - 1 - at } else { at - range.start })?.id
-      == range.rows.items()[at].id
-  }
+// Whether a range has exactly those of a wider one's entries whose keys pass a test, in the same
+// direction.
+spec fn Range.is_part_of(self, wider: Range<R, K, P>, passes: fn(K) -> Bool) -> Bool {
+  identical(@rows, wider.rows)
+    and @is_reversed == wider.is_reversed
+    and if @rows.is_sorted() {
+      every at, entry in @rows.items() { @covers(at) == (wider.covers(at) and passes(entry.key)) }
+    }
 }

@@ -27,3 +27,26 @@ pub trait RecordIndex<R: Owned>: Owned edits {
   internal make_edits(edit self, edits: Edits<R>) uses nothing
   internal clear(edit self) uses nothing
 }
+
+// The claims of each kind of index are written in terms of these definitions.
+
+spec fn RecordIndex.forbids_rows(self, a: Frozen<Row<R>>?, b: Frozen<Row<R>>?) -> Bool {
+  a is some(first) and b is some(second) and @forbids(first.record, second.record)
+}
+
+// Whether the edits would leave no two records that the index forbids.
+spec fn RecordIndex.allows(self, stored: ById<R>, edits: Edits<R>) -> Bool {
+  every a: Id<R>, b: Id<R> {
+    a == b or not @forbids_rows(row_after(stored, edits, a), row_after(stored, edits, b))
+  }
+}
+
+// Whether the edits would leave these two rows, which the index forbids, and edit the second.
+spec fn RecordIndex.is_real(self, clash: Clash<R>, stored: ById<R>, edits: Edits<R>) -> Bool {
+  (first, second) = clash
+  first.id != second.id
+    and @forbids(first.record, second.record)
+    and edits.has(second.id)
+    and identical(some(first), row_after(stored, edits, first.id))
+    and identical(some(second), row_after(stored, edits, second.id))
+}

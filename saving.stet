@@ -134,11 +134,6 @@ fn Saved.into_draft(take self) -> Draft<R> fails BadId<R> {
 
 // The claims above are written in terms of these definitions.
 
-// Returns the record that has this id, found by a scan.
-pub spec fn Saved.record_of(self, id: Id<R>) -> R? {
-  @rows.first_where(row => row.id == id)?.record
-}
-
 spec fn Saved.has_problem(self, id: Id<R>, problem: IdProblem) -> Bool {
   match problem {
     :repeated => any j in 0..@rows.size {

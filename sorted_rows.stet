@@ -127,3 +127,41 @@ fn SortedRows.overwrite(edit self, take entry: Entry<R, K>) {
   position = @position_of(entry)
   @entries.set(position, entry)
 }
+
+// The claims above are written in terms of these definitions.
+
+spec fn SortedRows.items(self) -> [Entry<R, K>] { @entries.items() }
+
+spec fn SortedRows.has_lawful_ordering(self) -> Bool { is_lawful(@precedes) }
+
+spec fn SortedRows.is_ordered_like(self, other: SortedRows<R, K, P>) -> Bool {
+  identical(@precedes, other.precedes) and identical(@parts, other.parts)
+}
+
+spec fn SortedRows.goes_before(self, a: Entry<R, K>, b: Entry<R, K>) -> Bool {
+  @precedes(a.key, b.key) or (not @precedes(b.key, a.key) and a.id < b.id)
+}
+
+// This is all that a search needs, and it allows a record several entries under different keys.
+spec fn SortedRows.is_sorted(self) -> Bool {
+  @has_lawful_ordering() and every j in 0..@entries.size {
+    every i in 0..j { @goes_before(@items()[i], @items()[j]) }
+  }
+}
+
+spec fn is_among<R: Owned, K: Owned>(entry: Entry<R, K>, entries: [Entry<R, K>]) -> Bool {
+  any other in entries { identical(other, entry) }
+}
+
+spec fn SortedRows.has(self, entry: Entry<R, K>) -> Bool { is_among(entry, @items()) }
+
+// Whether two entries are for the same record and the same key.
+spec fn SortedRows.is_repeat(self, a: Entry<R, K>, b: Entry<R, K>) -> Bool {
+  a.id == b.id and @is_same_key(a.key, b.key)
+}
+
+spec fn SortedRows.has_no_repeat_in(self, entries: [Entry<R, K>]) -> Bool {
+  every j in 0..entries.size {
+    every i in 0..j { not @is_repeat(entries[i], entries[j]) }
+  }
+}

@@ -85,3 +85,73 @@ fn entry_for<R: Owned, K: Owned>(row: Frozen<Row<R>>?, key_of: fn(Row<R>) -> K?)
   present = try row
   Entry { key: try key_of(present.value), id: present.id, row: present }
 }
+
+// The claims above are written in terms of these definitions.
+
+spec fn has_distinct_ids<R: Owned, K: Owned>(entries: [Entry<R, K>]) -> Bool {
+  every j in 0..entries.size {
+    every i in 0..j { entries[i].id != entries[j].id }
+  }
+}
+
+// Whether the entries are sorted, and no record has more than one.
+spec fn SortedRows.is_single_keyed(self) -> Bool { @is_sorted() and has_distinct_ids(@items()) }
+
+spec fn SortedRows.entry_of(self, id: Id<R>) -> Entry<R, K>? {
+  @items().first_where(entry => entry.id == id)
+}
+
+spec fn SortedRows.row_of(self, id: Id<R>) -> Frozen<Row<R>>? { @entry_of(id)?.row }
+
+// Whether there's an entry for each stored row that has a key, and no other.
+spec fn SortedRows.mirrors(self, stored: ById<R>, key_of: fn(R) -> K?) -> Bool {
+  @is_single_keyed() and every id: Id<R> {
+    identical(@entry_of(id), entry_for(stored.row_of(id), row => key_of(row.record)))
+      and (stored.row_of(id)?.id else id) == id
+  }
+}
+
+// Whether the only difference from earlier rows is that one record has just this entry, or none.
+spec fn SortedRows.differs_only_at(
+  self,
+  before: SortedRows<R, K, P>,
+  id: Id<R>,
+  entry: Entry<R, K>?,
+) -> Bool {
+  every other: Entry<R, K> {
+    @has(other) == if other.id == id { identical(some(other), entry) } else { before.has(other) }
+  }
+}
+
+// This takes a proof from the entries themselves to what `entry_of` says of them.
+proof fn each_entry_is_found_by_id<R: Owned, K: Owned, P: Owned>(rows: SortedRows<R, K, P>) {
+  claim if rows.is_single_keyed() {
+    every entry in rows.items() { identical(rows.entry_of(entry.id), some(entry)) }
+  }
+}
+
+// `add` and `remove` say which entries there are, and this says the same by id.
+proof fn changes_one_record<R: Owned, K: Owned, P: Owned>(
+  before: SortedRows<R, K, P>,
+  after: SortedRows<R, K, P>,
+  id: Id<R>,
+  entry: Entry<R, K>?,
+) {
+  require before.is_single_keyed(), after.is_sorted(), after.differs_only_at(before, id, entry)
+  require (entry?.id else id) == id
+  claim after.is_single_keyed()
+  claim every other: Id<R> {
+    identical(after.entry_of(other), if other == id { entry } else { before.entry_of(other) })
+  }
+
+  each_entry_is_found_by_id(before)
+  prove every a in after.items() { after.has(a) and (a.id == id or before.has(a)) }
+  prove every a in after.items() {
+    identical(some(a), if a.id == id { entry } else { before.entry_of(a.id) })
+  }
+
+  prove after.is_single_keyed()
+  each_entry_is_found_by_id(after)
+  prove every a in before.items() { before.has(a) and (a.id == id or after.has(a)) }
+  prove if entry is some(a) { after.has(a) }
+}

@@ -213,3 +213,50 @@ fn SortedRows.different_keys(self, take keys: List<K>) -> List<K> {
 
   kept
 }
+
+// The claims above are written in terms of these definitions.
+
+// Whether a key is in a list, with none before it that ties with it.
+spec fn SortedRows.is_kept_from(self, keys: [K], key: K) -> Bool {
+  any at in 0..keys.size {
+    identical(keys[at], key) and every earlier in 0..at { not @is_same_key(keys[earlier], key) }
+  }
+}
+
+// Whether this is one of the entries that a row should have.
+spec fn SortedRows.is_due(
+  self,
+  entry: Entry<R, K>,
+  row: Frozen<Row<R>>?,
+  lister: KeyLister<R, K>,
+) -> Bool {
+  identical(row, some(entry.row)) and @is_kept_from(lister.keys_of(entry.row.record), entry.key)
+}
+
+// Whether each of a record's keys ties with that of one of these entries.
+spec fn SortedRows.has_every_key_in(self, entries: [Entry<R, K>], id: Id<R>, keys: [K]) -> Bool {
+  every key in keys {
+    any entry in entries { entry.id == id and @is_same_key(entry.key, key) }
+  }
+}
+
+// Whether each of a row's keys ties with that of an entry that it should have.
+spec fn SortedRows.is_due_every_key(self, row: Frozen<Row<R>>?, lister: KeyLister<R, K>) -> Bool {
+  present = row else return true
+  every key in lister.keys_of(present.record) {
+    any entry: Entry<R, K> { @is_due(entry, row, lister) and @is_same_key(entry.key, key) }
+  }
+}
+
+// Whether there's one entry for each different key of each stored row, and no other.
+spec fn SortedRows.mirrors_each(self, stored: ById<R>, lister: KeyLister<R, K>) -> Bool {
+  @is_sorted()
+    and (every entry: Entry<R, K> {
+      @has(entry) == @is_due(entry, stored.row_of(entry.id), lister)
+    })
+    and every id: Id<R> {
+      if stored.row_of(id) is some(row) {
+        @has_every_key_in(@items(), id, lister.keys_of(row.record))
+      }
+    }
+}
