@@ -60,6 +60,7 @@ fn SortedRows.find_repeated_key(self, take entries: List<Entry<R, K>>) -> Clash<
 
 // The claims above are written in terms of these definitions.
 
+// Whether no two records have the same key, however many keys each has.
 spec fn SortedRows.shares_no_key(self) -> Bool {
   every a in @items(), b in @items() { a.id == b.id or not @is_same_key(a.key, b.key) }
 }

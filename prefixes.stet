@@ -156,7 +156,8 @@ spec fn Range.is_split_by(self, passes: fn(K) -> Bool) -> Bool {
   }
 }
 
-// The same by id, which saves a user's proof a long search for each record's position.
+// Says what `is_part_of` does, but by id, which saves a user's proof a long search for each
+// record's position. It says nothing where a record has several entries.
 spec fn Range.has_ids_of(self, wider: Range<R, K, P>, passes: fn(K) -> Bool) -> Bool {
   not wider.rows.is_single_keyed() or every id: Id<R> {
     @includes(id)

@@ -1,4 +1,9 @@
 // Editing sorted rows in which a record has at most one entry.
+//
+// The claims here say what each id's entry is, by `entry_of`. Those about any sorted rows only say
+// which entries there are, by `has`, since a record with several keys has no one entry. The shape
+// by id has to stay: it's how a collection's own rows give a record, and it takes a user's proof
+// from an id to its key with no search. The two lemmas at the end lead from `has` to `entry_of`.
 
 part of multiindex
 
@@ -94,7 +99,8 @@ spec fn has_distinct_ids<R: Owned, K: Owned>(entries: [Entry<R, K>]) -> Bool {
   }
 }
 
-// Whether the entries are sorted, and no record has more than one.
+// Whether the entries are sorted, and no record has more than one. An index of several keys is
+// only `is_sorted`.
 spec fn SortedRows.is_single_keyed(self) -> Bool { @is_sorted() and has_distinct_ids(@items()) }
 
 spec fn SortedRows.entry_of(self, id: Id<R>) -> Entry<R, K>? {

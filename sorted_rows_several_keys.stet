@@ -248,7 +248,8 @@ spec fn SortedRows.is_due_every_key(self, row: Frozen<Row<R>>?, lister: KeyListe
   }
 }
 
-// Whether there's one entry for each different key of each stored row, and no other.
+// Whether there's one entry for each different key of each stored row, and no other. It's what
+// `mirrors` says of one key, and sorted_rows_one_key.stet says why that has a shape of its own.
 spec fn SortedRows.mirrors_each(self, stored: ById<R>, lister: KeyLister<R, K>) -> Bool {
   @is_sorted()
     and (every entry: Entry<R, K> {
