@@ -382,7 +382,7 @@ The main sample, in that file, has a partial unique index of case-blind emails, 
 - Loading fails with `BadId` exactly when the data has a bad id, and names one. Otherwise it fails with a `Conflict` exactly when two records clash, and names two that do by their saved ids. This is proved for the step inside `load` that checks the data. That `load` itself refuses just the same data, in the same way, is only tested.
 - Every tree stays balanced, so its depth is at most 2.41 × log₂(size + 1).
 
-For several keys, these are proved for the sample in proved_multi.stet, which has case-blind unique addresses and grouped clubs, and is edited by batches.
+For several keys, these are proved for the sample in proved_several_keys.stet, which has case-blind unique addresses and grouped clubs, and is edited by batches.
 
 - After every batch, an index has exactly one row for each different key of each record, under the first of any that tie, and no other.
 - No two records share any key in a unique index. A batch whose changes all find their records is refused exactly when two would, and then changes nothing.

@@ -108,6 +108,19 @@ pub MultiUnique<R, K, P> is RecordIndex<R> {
           and (old self).allows(stored, edits) {
         @agrees_with(next)
       }
+    } by {
+      // Without these steps the search is long, and may fail in a user's project.
+      prove @sorted.mirrors_each(next, @lister)
+      prove every entry in @sorted.items() {
+        @sorted.has(entry) and @sorted.is_due(entry, row_after(stored, edits, entry.id), @lister)
+      }
+
+      // So two entries that tied would be of two records that the index forbids.
+      prove every a in @sorted.items(), b in @sorted.items() {
+        if @sorted.is_same_key(a.key, b.key) {
+          (old self).forbids_rows(row_after(stored, edits, a.id), row_after(stored, edits, b.id))
+        }
+      }
     }
 
     @sorted.make_edits_to_each(edits, @lister)

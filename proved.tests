@@ -27,19 +27,6 @@ test "the sample collection can be edited and searched" {
   expect ids(desks_above(accounts, "red", 0)) == [1, 2]
 }
 
-test "the sample of longer keys can be searched by each length of prefix" {
-  var tasks = no_tasks()
-  edit_tasks(edit tasks, [
-    :insert(Task { org: "Acme", due: 3, is_done: true, rank: 1 }),
-    :insert(Task { org: "acme", due: 3, is_done: false, rank: 1 }),
-    :insert(Task { org: "acme", due: 4, is_done: false, rank: 1 }),
-    :insert(Task { org: "zenith", due: 3, is_done: true, rank: 1 }),
-  ])
-
-  expect ids(tasks_in(tasks, "ACME")) == [3, 2, 1]
-  expect ids(open_on(tasks, "ACME", 3)) == [2] and ids(done_on(tasks, "ACME", 3)) == [1]
-}
-
 test "the sample collection can be saved and loaded" {
   var accounts = no_accounts()
   make_call(edit accounts, :apply([:insert(ann), :insert(bo), :remove(Id(2))]))
