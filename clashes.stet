@@ -65,6 +65,17 @@ spec fn SortedRows.shares_no_key(self) -> Bool {
   every a in @items(), b in @items() { a.id == b.id or not @is_same_key(a.key, b.key) }
 }
 
+// The same, where a record has at most one key. A Unique keeps it in this shape because a user's
+// proof starts from ids. With the one above, some of proved.stet fails in a user's project.
+spec fn SortedRows.shares_no_key_by_id(self) -> Bool {
+  every a: Id<R>, b: Id<R> {
+    a == b
+      or not (@entry_of(a) is some(first)
+        and @entry_of(b) is some(second)
+        and @is_same_key(first.key, second.key))
+  }
+}
+
 // Whether an arrival shares its key with another record's arrival, or with an entry that stays.
 spec fn SortedRows.has_clash(self, arrivals: [Entry<R, K>], edits: Edits<R>) -> Bool {
   (any a in arrivals, b in arrivals { a.id != b.id and @is_same_key(a.key, b.key) })

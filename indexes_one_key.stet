@@ -45,7 +45,7 @@ pub fn Unique.get(self, key: K) -> read Row<R>? {
     identical(@sorted.row_of(row.id)?.value, some(row))
   }
 
-  claim if @sorted.is_single_keyed() and @sorted.shares_no_key() {
+  claim if @sorted.is_single_keyed() and @sorted.shares_no_key_by_id() {
     every id: Id<R> {
       (result?.id == id)
         == (@sorted.entry_of(id) is some(entry) and @sorted.is_same_key(entry.key, key))
@@ -67,7 +67,7 @@ pub Unique<R, K, P> is RecordIndex<R> {
   }
 
   spec fn agrees_with(self, stored: ById<R>) -> Bool {
-    @sorted.mirrors(stored, @key_of) and @sorted.shares_no_key()
+    @sorted.mirrors(stored, @key_of) and @sorted.shares_no_key_by_id()
   }
 
   fn check_edits(self, edits: Edits<R>) -> Clash<R>? {
@@ -77,6 +77,9 @@ pub Unique<R, K, P> is RecordIndex<R> {
       }
     }
 
+    // The searches below go by entries, and not by ids.
+    proof each_entry_is_found_by_id(@sorted)
+    prove if @sorted.is_single_keyed() and @sorted.shares_no_key_by_id() { @sorted.shares_no_key() }
     arrivals = @arrivals(edits)
     @sorted.find_taken_key(arrivals, edits) else @sorted.find_repeated_key(arrivals)
   }
@@ -91,7 +94,6 @@ pub Unique<R, K, P> is RecordIndex<R> {
     }
 
     @sorted.make_edits(edits, row => @key_of(row.record))
-    proof each_entry_is_found_by_id(@sorted)
   }
 
   fn clear(edit self) { @sorted.entries = Tree.new() }
