@@ -1,7 +1,18 @@
 # multiindex
-A Stet package that keeps records under any number of typed indexes, so that they can be found by key, range or group. An edit or a batch either updates every index, or changes nothing and names the index and the records that clash.
+This Stet package keeps a set of records under any number of indexes, so that you can find them by key, range or group. An account service could use it to keep emails unique among its active users, and a game to find pieces by square and by owner.
 
-Add it with `stet add PATH/TO/THIS/FOLDER you/multiindex`.
+You bring the record type and, for each index, a key function and an ordering. The package keeps the indexes in step with the records. An edit or a batch either updates every index, or changes nothing and names the index and the records that clash.
+
+## A first program
+Make a project and add the package to it. These commands suppose that the package is in a folder named multiindex, and that you start in the folder above that.
+
+```sh
+stet new chess tool empty
+cd chess
+stet add ../multiindex you/multiindex
+```
+
+Replace src/main.stet with this program.
 
 ```stet
 import you/multiindex { Collection, Grouped, Unique, ascending }
@@ -23,7 +34,7 @@ fn main() {
   king = board.insert(Piece { owner: "white", square: 4 })
   rook = board.insert(Piece { owner: "white", square: 7 })
 
-  // Prints "record 2 and record 1 would share a key in the index square".
+  // This is refused, since the rook is there.
   board.update(king, piece => piece.square = 7) catch problem { Console.print("{problem}") }
 
   // A batch is judged by its end result, so the two can swap.
@@ -37,9 +48,26 @@ fn main() {
 }
 ```
 
-demo/main.stet is a longer program, with case-blind emails and a compound index. Build it with `stet build demo/main.stet -o tmp/demo`, and run `tmp/demo`.
+Then run it.
+
+```sh
+stet run
+```
+
+It prints these lines.
+
+```text
+record 2 and record 1 would share a key in the index square
+piece 1 is on square 7
+white has piece 1
+white has piece 2
+```
+
+demo/main.stet is a longer program, with case-blind emails and a compound index. To try it, run `stet run demo/main.stet` in the package's folder.
 
 ## Indexes
+Declare a record that has a field for each index, and give it to `Collection.new`. A new collection is empty, even if its indexes were copied from one that has records.
+
 | Kind | How to make it |
 |-|-|
 | Unique | `Unique.new(key_of, ordering)` |
@@ -59,6 +87,8 @@ An ordering of your own is your responsibility. It has to act as `<` does on int
 If a key function panics on a record, it does so before anything has changed. **But called from another language, that panic closes the handle that holds the collection,** so every later call fails and the records are lost.
 
 ## Edits
+The collection gives each record an id, starting from 1. Records are edited only through these calls, so no index can be left behind.
+
 | Call | What it does |
 |-|-|
 | `insert(record)` | Adds a record and returns its id. |
@@ -66,6 +96,8 @@ If a key function panics on a record, it does so before anything has changed. **
 | `update(id, record => …)` | Replaces a record with an edited copy, unless the closure fails. |
 | `remove(id)` | Removes a record and returns it, or returns none. |
 | `apply(changes)` | Makes a list of `:insert(record)`, `:replace(id, record)` and `:remove(id)` together, and returns the new ids. |
+
+A batch's changes count in order, but only its end result has to be free of clashes.
 
 A clash fails with `Conflict { index, first, second }`. `first` and `second` each have a `record` as the edit would have left it, and its `id`, which is none for a new one. Naming a record that isn't there fails with `Missing { id }`, except in `remove`.
 
@@ -81,7 +113,7 @@ A row has an `id` and a `record`. Lookups borrow rows, and copy none.
 | `by.NAME.group(key)` | The range of rows with that key in a grouped index |
 | `by.NAME.rows()`, `rows()` | The range of all an index's rows, or of all the collection's by id |
 
-A range is an iterator, in the index's order. It also has these:
+A range is an iterator, in the index's order. Rows that have the same key come in the order of their ids. A range also has these methods.
 
 | Call | What it returns |
 |-|-|
@@ -159,24 +191,9 @@ fn main() {
 
 A prefix has the first part, or the first few, up to all but the last. Each is matched whole, by its own ordering. It combines with bounds, `reversed` and other prefixes in any order. To find rows by a later part, give that part an index of its own. To find texts by how they begin, use two bounds.
 
-An index that's made by `new` or `partial` has one ordering of its whole key, even if that's a tuple. It has every other lookup, but a prefix on it doesn't compile.
+An index that's made by `new` or `partial` has one ordering of its whole key, even if that's a tuple or the ordering is `pairwise`. It has every other lookup, but a prefix on it doesn't compile.
 
-A compound index's ranges have its three type arguments, as in `Range<Task, (Text, Int, Int), ThreeParts<Text, Int, Int>>`. A function that takes any range is written `fn f<K: Owned, P: Owned>(range: Range<Task, K, P>)`.
-
-### Rewriting a call that passed a closure
-Declare the index with its parts, and pass the values that the closure filled in.
-
-| Before | Now |
-|-|-|
-| `Grouped<R, (Text, Int)>` | `Grouped<R, (Text, Int), TwoParts<Text, Int>>`, and the same for `Unique` and `Range` |
-| `Grouped.new(key_of, ascending)` | `Grouped.compound(key_of, TwoParts(ascending, ascending))` |
-| `Grouped.partial(key_of, pairwise(_, _, f, g))` | `Grouped.partial_compound(key_of, TwoParts(f, g))` |
-| `with_prefix(key => ("red", key.1))` | `with_prefix("red")` |
-| `with_prefix(key => ("red", 2, key.2))` | `with_prefix_of_two("red", 2)` |
-| `with_prefix(_ => key)` | `at_or_after(key).at_or_before(key)` |
-| `K: KeyParts` | `K: Owned, P: TwoOrMoreParts<K>`, where the prefix is a `P.First` |
-
-If the key was a record or nested pairs, or your ordering compared a later part first, have the key function return a tuple of the parts in the order that they're compared.
+A compound index's ranges have its three type arguments, as in `Range<Task, (Text, Int, Int), ThreeParts<Text, Int, Int>>`. A function that takes any range is written `fn f<K: Owned, P: Owned>(range: Range<Task, K, P>)`. To take a prefix there, ask for `P: TwoOrMoreParts<K>`, and the prefix is a `P.First`.
 
 ## Saving and loading
 `save()` returns a `Saved { rows, next_id }`, which is plain data: a copy of each record with its id, and the id that the next record would get. `load(saved, indexes)` makes a collection of the same records under the same ids.
@@ -364,66 +381,85 @@ fn main() {
 
 Another core can run between two calls, so test and edit in one method. Unlike `shared_state`, a method that fails doesn't undo its earlier edits, so make those that belong together with one `apply`. And a panic in a method that edits ends the whole process, and not just the request, so your key functions and orderings mustn't panic on any record.
 
-## What's proved
-Stet proves generic code only for the types that it's given, so these rules are proved for sample collections and not for yours. They cover calls that return without a panic. proved.stet shows how to prove them for your own types. Copy it into your project, change `./multiindex` in its imports to `you/multiindex`, and use it from your main program. `stet prove --thorough` then proves all of it in a few minutes. The other two samples work the same way.
+## What's proved and what's only tested
+Stet proves generic code only for the types that it's given, so the rules are proved for four sample collections and not for yours. The proofs cover calls that return without a panic.
 
-The main sample, in that file, has a partial unique index of case-blind emails, a grouped index, and a unique index with a key of two parts. A second sample has keys of three and four parts, to cover each length of prefix.
+| Sample | File | Its indexes |
+|-|-|-|
+| Accounts | proved.stet | A partial unique index of case-blind emails, a grouped index, and a unique index with a key of two parts |
+| Prefixes | proved_prefixes.stet | Keys of three and four parts, to cover each length of prefix |
+| Several keys | proved_several_keys.stet | Case-blind unique addresses, and grouped clubs |
+| Floats | proved_floats.stet | Both orderings of floats, for both sizes |
 
-- After every edit, each index has exactly the records that have a key in it, and no two records share a key in a unique index.
-- A lookup by id, key, group, bound or prefix finds just what a scan would. Rows come in the index's order and then by id, or the opposite once reversed. A bound or a prefix keeps its range's other bounds and its direction.
+Below, a rule is proved for the accounts unless another sample is named. The other three are edited only by batches. Code that never looks at a record is proved with plain integers as the records. That goes for a tree's depth, for reading keys, and for the rule that a loop visits just the rows in its range.
+
+That the rules hold for other records, keys and orderings, and that calls don't panic, is only tested. tests/model.tests, tests/several_keys_model.tests, tests/narrowing.tests and tests/parts.tests each compare a collection with a plain list, and tests/crowd.tests does so with thousands of records.
+
+### The indexes agree with the records
+**Proved.** After every edit, each index has exactly the records that have a key in it, and no two records share a key in a unique index. With floats, that's so whatever the keys are. With several keys, an index has exactly one row for each different key of each record, under the first of any that tie, and no two records share any key in a unique index.
+
+**Only tested.** Single edits with several keys are only tested (tests/several_keys_model.tests), and so is a record that has 100,000 keys (tests/large.tests). So are the rules that ids start at 1 and that a collection made from used indexes is empty.
+
+### A lookup finds what a scan would
+**Proved.**
+- A lookup by id, key, group, bound or prefix finds just what a scan would. Rows come in the index's order and then by id, or the opposite once reversed. A bound or a prefix keeps its range's other bounds and its direction. The longer prefixes are proved for their own sample.
+- With several keys, a lookup by key or group finds just what a scan would, and a grouped index's rows come in order of key and then id.
+- With floats, a lookup by key or group, or of the values that are at least a given one, finds just what a scan would, with NaN as the highest value.
+- A step of `groups()` gives the next row's key, and just the rows left that tie with it. No row is skipped, repeated or moved. A step of `with_keys()` gives the next row, with the key that it's under.
+
+**Only tested.**
+- With several keys, compound keys, bounds and prefixes are only tested (tests/several_keys.tests).
+- With floats, the other bounds, the order of rows, compound keys and several keys are only tested (tests/floats.tests).
+- `groups()` and `with_keys()` start with the range that they're called on (tests/narrowing.tests, tests/ranges.tests).
+- An ordering is given only values from keys and lookups (tests/prefixes.tests).
+
+### An edit does just what it says, or nothing
+**Proved.**
+- An edit or a batch that fails changes nothing, with several keys too.
+- A batch that's accepted stores its end result, which is what making its changes one by one would leave, and returns the new ids. `insert`, `replace` and `remove` change just the one record, as asked.
+- `update` changes no other record. That it stores what its closure made is proved for one closure, which moves a desk and may fail.
+- A removed record's id never finds another.
+
+**Only tested.** A key function that panics does so before anything has changed, in each kind of index. So does an insert once the ids run out (multiindex.tests).
+
+### An edit is refused only for a real reason
+**Proved.**
 - A batch fails with `Missing` exactly when a change names a record that's not there when its turn comes. It names the first such id.
-- Any other batch is judged by its end result, which is what making its changes one by one would leave. It fails with a `Conflict` if two records in that result would clash. If none would, it stores the result and returns the new ids. So two records can always swap.
-- `insert` and `replace` are refused on the same terms. They and `remove` change just the one record, as asked.
-- `update` changes no other record. That it stores what its closure made, and when it's refused, are proved for one closure, which moves a desk and may fail.
+- Any other batch fails with a `Conflict` exactly when two records in its end result would clash, so two records can always swap. With several keys, that's exactly when two would share any key.
+- `insert` and `replace` are refused on the same terms. When `update` is refused is proved for the one closure above.
 - A `Conflict` names the first index that has a clash, and two different records that clash in it, as the edit would have left them. After `insert`, `replace` or `update`, the edited record is `second`.
-- An edit or a batch that fails changes nothing, and a removed record's id never finds another.
-- A `Saved` that hasn't been edited always loads under the same indexes, as exactly the same records under the same ids. A record that was removed before saving still never has its id given to another.
-- Any data that loads has a next id above all its records' ids, and gives just those records, under their ids. No new record gets an id below that next id, and the rules above hold from then on.
-- Loading fails with `BadId` exactly when the data has a bad id, and names one. Otherwise it fails with a `Conflict` exactly when two records clash, and names two that do by their saved ids. This is proved for the step inside `load` that checks the data. That `load` itself refuses just the same data, in the same way, is only tested.
-- Every tree stays balanced, so its depth is at most 2.41 × log₂(size + 1).
 
-For several keys, these are proved for the sample in proved_several_keys.stet, which has case-blind unique addresses and grouped clubs, and is edited by batches.
+**Only tested.** Which of a batch's two records comes first in a `Conflict` is only tested (tests/model.tests). So are the order of a conflict's records with several keys (tests/several_keys.tests), and the wording of messages.
 
-- After every batch, an index has exactly one row for each different key of each record, under the first of any that tie, and no other.
-- No two records share any key in a unique index. A batch whose changes all find their records is refused exactly when two would, and then changes nothing.
-- A lookup by key or group finds just what a scan would.
-- Those rules hold of a loaded collection too, and what was saved always loads as the same records under the same ids.
+### What was saved loads as it was, and bad data is refused
+**Proved.**
+- A `Saved` that hasn't been edited always loads under the same indexes, as exactly the same records under the same ids, with several keys too. A record that was removed before saving still never has its id given to another.
+- Any data that loads has a next id above all its records' ids, and gives just those records, under their ids. No new record gets an id below that next id.
+- The rules above hold of a loaded collection, with several keys too.
+- The step inside `load` that checks the data fails with `BadId` exactly when the data has a bad id, and names one. Otherwise it fails with a `Conflict` exactly when two records clash, and names two that do by their saved ids.
 
-For floats, these are proved for the sample in proved_floats.stet, which has both orderings for both sizes, and is edited by batches.
+**Only tested.**
+- `load` itself refuses just the same data in the same way, doesn't panic, names the lowest bad id, and puts the lower id first in a conflict (tests/saving.tests, tests/model.tests).
+- Saved data comes back from JSON, and loads under other indexes or with records that have no JSON form (tests/saving.tests).
+- The examples of saving refuse a name that they don't know, and a file of several collections is upgraded just once (test/readme.py).
+- A program that recorded its saved types with an earlier version has nothing to confirm (test/recorded_types.py).
 
-- After every batch, each index has exactly the collection's records, whatever their keys are.
-- A lookup by key or group, or of the values that are at least a given one, finds just what a scan would, with NaN as the highest value.
+### Calls take logarithmic time
+**Proved.** Every tree stays balanced, so its depth is at most 2.41 × log₂(size + 1).
 
-For reading keys, each step of a loop is proved. That the loop starts with the range that you called it on is only tested.
+**Only tested.**
+- Edits and lookups take logarithmic time, with one key or several. So does each length of prefix, whichever parts vary, each step from key to key, and saving and loading for each key. test/work.py counts their work at 128 records and at 16,384, and lets it grow 2.5 times. test/large.stet also times saving and loading.
+- Two cores that share a million accounts as shown above add each email once, and make 10,000 inserts in under a second (test/readme.py).
 
-- A step of `groups()` gives the next row's key, and just the rows left that tie with it. No row is skipped, repeated or moved.
-- A step of `with_keys()` gives the next row, with the key that it's under.
+### Mistakes are caught
+**Checked at run time.** An ordering that says a key comes before itself panics. Nothing checks that your ordering is consistent in other ways.
 
-Some code never looks at a record, so it's proved with plain integers as the records. That goes for a tree's depth, for reading keys, and for the rule that a loop visits just the rows in its range.
+**Only tested.** The compiler refuses a key function that uses a port, a key or a prefix of the wrong type, `ascending` on a float, a prefix on an ordering of the whole key, and an edit that bypasses the indexes (test/misuse.sh).
 
-## What's checked at run time
-An ordering that says a key comes before itself panics. Nothing checks that your ordering is consistent in other ways.
+### Proving the rules for your own types
+Start from the sample that's closest to your collection. Copy its file into your project, change `./multiindex` in its imports to `you/multiindex`, and use it from your main program. `stet prove --thorough` then proves all of it in a few minutes. The terms and lemmas that your own claims can name are in public_terms.stet.
 
-## What's only tested
-| What | Where |
-|-|-|
-| Edits and lookups take logarithmic time, and so does each length of prefix, whichever parts vary. Their work is counted at 128 records and at 16,384, and may grow 2.5 times | test/work.py |
-| Calls don't panic, and the rules hold for other records, keys and orderings | tests/model.tests, tests/narrowing.tests, tests/parts.tests, and with thousands of records tests/crowd.tests, which each compare with a list |
-| With several keys: single edits, compound keys, bounds, prefixes, the order of a conflict's records, and a record with 100,000 keys | tests/several_keys.tests, tests/large.tests |
-| With floats: the other bounds, the order of rows, compound keys and several keys | tests/floats.tests |
-| Edits and lookups with several keys, and steps from key to key, take logarithmic time | test/work.py |
-| Saved data comes back from JSON, and loads under other indexes or with records that have no JSON form | tests/saving.tests |
-| `load` refuses just the data that it should, doesn't panic, names the lowest bad id, and puts the lower id first in a conflict | tests/saving.tests, tests/model.tests |
-| Two cores that share a million accounts as shown here add each email once, and make 10,000 inserts in under a second | test/readme.py |
-| Each sample of proofs proves when it's copied into a new project | slow/samples.py |
-| A program that recorded its saved types with an earlier version has nothing to confirm | test/recorded_types.py |
-| The examples here print what they say. Those of saving refuse a name that they don't know, and a file of several collections is upgraded just once | test/readme.py |
-| `groups()` and `with_keys()` start with the range that they're called on | tests/narrowing.tests, tests/ranges.tests |
-| Saving and loading take logarithmic time for each key | test/work.py, test/large.stet |
-| Which of a batch's two records comes first in a `Conflict` | tests/model.tests |
-| An ordering is given only values from keys and lookups | tests/prefixes.tests |
-| A key function that panics does so before anything has changed, and so does an insert once the ids run out | multiindex.tests |
-| Ids start at 1, a collection made from used indexes is empty, and the wording of messages | The example tests |
-| The compiler refuses a key function that uses a port, a key or a prefix of the wrong type, `ascending` on a float, a prefix on an ordering of the whole key, and an edit that bypasses the indexes | test/misuse.sh |
+## Working on the package
+`stet prove --thorough` checks the proofs, and `stet test --scripts` runs the tests, including the examples on this page. The scripts that end in .py need Python 3.
 
-`stet test --scripts` runs them all, apart from slow/samples.py, which takes several minutes. Run that after changing a claim or a proof. Those that end in .py need Python 3.
+After changing a claim or a proof, also run slow/samples.py, which takes about 12 minutes. It proves each sample in a new project, both as it is now and as users copied it earlier, so it needs this repository's history. NOTES.md lists the rules that every change has to keep.

@@ -4,18 +4,39 @@
 import json
 import re
 import sys
+import tempfile
+from pathlib import Path
 
-from user_project import PACKAGE, expect, new_project
+from user_project import PACKAGE, Project, expect, new_project
 
 README = (PACKAGE / "README.md").read_text()
 
 
+def blocks(heading, language):
+    """Returns the blocks in this language that are under this heading."""
+    for section in re.split(r"^#+ ", README, flags=re.M):
+        found = re.findall(rf"^```{language}\n(.*?)^```", section, flags=re.M | re.S)
+        if section.startswith(heading + "\n") and found:
+            return found
+    sys.exit(f"README.md has no {language} block under {heading!r}.")
+
+
 def example(heading):
     """Returns the program that's under this heading."""
-    for section in re.split(r"^#+ ", README, flags=re.M):
-        if section.startswith(heading + "\n") and "```stet\n" in section:
-            return section.split("```stet\n")[1].split("```")[0]
-    sys.exit(f"README.md has no example under {heading!r}.")
+    return blocks(heading, "stet")[0]
+
+
+def check_first_program():
+    """Runs the commands just as they're shown, starting in a folder that has only the package."""
+    heading = "A first program"
+    setup, run = blocks(heading, "sh")
+    [output] = blocks(heading, "text")
+    with tempfile.TemporaryDirectory() as folder:
+        Path(folder, "multiindex").symlink_to(PACKAGE)
+        made = Project(Path(folder)).output_of("sh", "-ec", setup + "pwd")[-1]
+        project = Project(Path(made))
+        project.write("src/main.stet", example(heading))
+        expect(project.output_of("sh", "-ec", run), output.splitlines(), "The first program")
 
 
 def edited(source, old, new):
@@ -56,14 +77,8 @@ def check_unknown_names(project):
             expect_unknown_name(project, json.dumps(changed))
 
 
-# What each example prints, by its heading.
+# What each example after the first prints, by its heading.
 OUTPUTS = {
-    "multiindex": [
-        "record 2 and record 1 would share a key in the index square",
-        "piece 1 is on square 7",
-        "white has piece 1",
-        "white has piece 2",
-    ],
     "Several keys": [
         "record 1 and a new record would share a key in the index address",
         "jam: 1",
@@ -88,7 +103,7 @@ OUTPUTS = {
 
 
 def check_outputs(project):
-    expect(README.count("```stet\n"), len(OUTPUTS), "The number of examples")
+    expect(README.count("```stet\n"), 1 + len(OUTPUTS), "The number of examples")
     for heading, lines in OUTPUTS.items():
         project.build(example(heading), "--dev")
         expect(project.output_of("tmp/main"), lines, f"The example under {heading!r}")
@@ -157,6 +172,7 @@ def check_sharing(project):
     expect(int(ms) < 1000, True, f"Whether {ms} ms is under a second")
 
 
+check_first_program()
 for check in [check_outputs, check_unknown_names, check_upgrade, check_sharing]:
     with new_project() as project:
         check(project)
