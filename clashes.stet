@@ -102,7 +102,11 @@ proof fn shared_key_is_a_clash<R: Owned, K: Owned, P: Owned>(
 
   a_entries = if edits.has(a) { arrivals } else { rows.items() }
   b_entries = if edits.has(b) { arrivals } else { rows.items() }
+
+  // The shared key ties with one of `a`'s entries,
   prove any x in a_entries, key in b_keys { x.id == a and rows.is_same_key(x.key, key) }
+
+  // and so that entry ties with one of `b`'s.
   prove any x in a_entries, y in b_entries {
     x.id == a and y.id == b and rows.is_same_key(x.key, y.key)
   }

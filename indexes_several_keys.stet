@@ -62,6 +62,8 @@ pub MultiUnique<R, K, P> is RecordIndex<R> {
     }
 
     arrivals = @arrivals(edits)
+
+    // An edited record's keys are among the arrivals, and any other's are in the index.
     prove every stored: ById<R>, id: Id<R> {
       if @agrees_with(stored)
           and are_filed_by_id(edits)
@@ -111,6 +113,8 @@ pub MultiUnique<R, K, P> is RecordIndex<R> {
     } by {
       // Without these steps the search is long, and may fail in a user's project.
       prove @sorted.mirrors_each(next, @lister)
+
+      // Each entry is under a key of the row that its record is left with.
       prove every entry in @sorted.items() {
         @sorted.has(entry) and @sorted.is_due(entry, row_after(stored, edits, entry.id), @lister)
       }

@@ -105,5 +105,6 @@ pub proof fn clubs_rise_and_ties_are_by_id(members: Members, earlier: Int, later
     a_club < b_club or (a_club == b_club and a.id < b.id)
   }
 
+  // The index is in order of key and then id, and its ordering is `ascending`.
   is_in_order(range, earlier, later)
 }

@@ -149,15 +149,4 @@ proof fn changes_one_record<R: Owned, K: Owned, P: Owned>(
   claim every other: Id<R> {
     identical(after.entry_of(other), if other == id { entry } else { before.entry_of(other) })
   }
-
-  each_entry_is_found_by_id(before)
-  prove every a in after.items() { after.has(a) and (a.id == id or before.has(a)) }
-  prove every a in after.items() {
-    identical(some(a), if a.id == id { entry } else { before.entry_of(a.id) })
-  }
-
-  prove after.is_single_keyed()
-  each_entry_is_found_by_id(after)
-  prove every a in before.items() { before.has(a) and (a.id == id or after.has(a)) }
-  prove if entry is some(a) { after.has(a) }
 }
